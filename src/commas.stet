@@ -1,0 +1,64 @@
+// Exact amounts of tempering. They're counted in whole parts of the two commas, so that no number
+// of key presses can build up a rounding error, and a pure interval is exactly pure.
+
+// Every whole number up to 8 divides this, and so do 12 and 24.
+pub const parts_per_comma = 840
+
+// The sizes of the commas, 531441/524288 and 81/80, in units of 10^-17 cents.
+const pythagorean_size = 2_346_001_038_464_901_293
+const syntonic_size = 2_150_628_959_671_485_353
+const units_per_cent = 1e17
+
+// So many parts of each comma. A positive amount widens an interval, or raises a note.
+pub data Commas { pythagorean: Int = 0, syntonic: Int = 0 }
+
+// How an interval compares with a pure one.
+pub type Width = narrow | pure | wide
+
+pub fn Commas.plus(self, other: Commas) -> Commas {
+  Commas { pythagorean: @pythagorean + other.pythagorean, syntonic: @syntonic + other.syntonic }
+}
+
+pub fn Commas.minus(self, other: Commas) -> Commas {
+  Commas { pythagorean: @pythagorean - other.pythagorean, syntonic: @syntonic - other.syntonic }
+}
+
+pub fn Commas.negated(self) -> Commas { Commas {}.minus(self) }
+
+fn Commas.scaled_size(self) -> i128 {
+  i128(@pythagorean) * pythagorean_size + i128(@syntonic) * syntonic_size
+}
+
+pub fn Commas.cents(self) -> F64 { F64(@scaled_size()) / units_per_cent / F64(parts_per_comma) }
+
+// The width of an interval that differs from pure by this amount.
+pub fn Commas.width(self) -> Width {
+  size = @scaled_size()
+  if size < 0 { :narrow } else if size == 0 { :pure } else { :wide }
+}
+
+// As in "-5.38", with a sign unless it's exactly zero.
+pub fn Commas.cents_text(self) -> Text {
+  sign = match @width() {
+    :narrow => "-"
+    :pure => ""
+    :wide => "+"
+  }
+
+  "{sign}{@cents().abs().to_fixed(2)}"
+}
+
+// As in "+11/4 S -1 P", where S is the syntonic comma and P the Pythagorean.
+pub fn Commas.fractions_text(self) -> Text {
+  var terms = List<Text>()
+  if @syntonic != 0 { terms.push("{signed_fraction(@syntonic)} S") }
+  if @pythagorean != 0 { terms.push("{signed_fraction(@pythagorean)} P") }
+  if terms.is_empty() { "0" } else { terms.join(" ") }
+}
+
+fn signed_fraction(parts: Int) -> Text {
+  sign = if parts < 0 { "-" } else { "+" }
+  common = parts.abs().gcd(parts_per_comma)
+  (numerator, denominator) = (parts.abs() / common, parts_per_comma / common)
+  if denominator == 1 { "{sign}{numerator}" } else { "{sign}{numerator}/{denominator}" }
+}

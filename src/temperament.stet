@@ -1,0 +1,41 @@
+// A temperament: how far each of the twelve fifths is from pure.
+//
+// Twelve pure fifths overshoot seven octaves by a Pythagorean comma, so the circle closes when
+// their tempering adds up to minus that comma. Each fifth has a setting of its own, and whatever
+// the settings leave over is added to one of them, the absorber.
+import ./commas { Commas, parts_per_comma }
+import ./notes { Note }
+
+pub table Preset | title: Str               | setting: Commas {
+  pure           | "pure fifths"            | Commas {}
+  equal          | "equal temperament"      | Commas { pythagorean: -parts_per_comma / 12 }
+  meantone       | "quarter-comma meantone" | Commas { syntonic: -parts_per_comma / 4 }
+}
+
+pub type Temperament { settings: [Commas; 12], pub readonly absorber: Note }
+
+// The leftover starts on G♯–E♭, where the wolf usually lives.
+pub fn Temperament.new(preset: Preset) -> Temperament {
+  Temperament { settings: [preset.setting; 12], absorber: :g_sharp }
+}
+
+// What has to be added to the settings to close the circle.
+pub fn Temperament.leftover(self) -> Commas {
+  Commas {
+    pythagorean: -parts_per_comma - @settings.sum(setting => setting.pythagorean),
+    syntonic: -@settings.sum(setting => setting.syntonic),
+  }
+}
+
+// How far each fifth is from pure, in the order of the circle.
+pub fn Temperament.fifths(self) -> [Commas; 12] {
+  // The circle closes: twelve fifths make exactly seven octaves.
+  claim result.sum(fifth => fifth.pythagorean) == -parts_per_comma
+  claim result.sum(fifth => fifth.syntonic) == 0
+
+  var fifths = @settings
+  fifths[Int(@absorber)] = fifths[Int(@absorber)].plus(@leftover())
+  fifths
+}
+
+pub fn Temperament.fifth(self, root: Note) -> Commas { @fifths()[Int(root)] }

@@ -1,0 +1,20 @@
+fn fifths_in_cents(temperament: Temperament) -> List<Text> {
+  Note.all.map(root => temperament.fifth(root).cents_text())
+}
+
+// Eleven fifths of one size, with another on G♯.
+fn regular(fifth: Str, wolf: Str) -> List<Text> {
+  Note.all.map(root => Text(if root == :g_sharp { wolf } else { fifth }))
+}
+
+test "the starting points have their textbook fifths" {
+  expect fifths_in_cents(Temperament.new(:pure)) == regular("0.00", "-23.46")
+  expect fifths_in_cents(Temperament.new(:equal)) == regular("-1.96", "-1.96")
+  expect fifths_in_cents(Temperament.new(:meantone)) == regular("-5.38", "+35.68")
+}
+
+test "the leftover is a comma, nothing, or meantone's diesis" {
+  expect Temperament.new(:pure).leftover().cents_text() == "-23.46"
+  expect Temperament.new(:equal).leftover() == Commas {}
+  expect Temperament.new(:meantone).leftover().cents_text() == "+41.06"
+}

@@ -1,0 +1,14 @@
+// A Session runs the view with no terminal.
+
+// Returns the text on the screen after these keys are typed.
+fn screen_after(keys: Str) -> Text {
+  var app = App.new(), session = ui.Session.new((80, 24))
+  session.send_keys(keys)
+  frame = session.render((edit provider) => with ui.View = edit provider { show(edit app) })
+  frame.text()
+}
+
+test "the screen shows the leftover and the fifth that has it" {
+  expect screen_after("").contains("Leftover -23.46¢")
+  expect screen_after("").contains("G♯–E♭ -1 P -23.46")
+}
