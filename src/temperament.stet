@@ -14,6 +14,8 @@ pub table Preset | title: Str               | setting: Commas {
 
 pub type Temperament { settings: [Commas; 12], pub readonly absorber: Note }
 
+pub data IsAbsorber {}
+
 // The leftover starts on G♯–E♭, where the wolf usually lives.
 pub fn Temperament.new(preset: Preset) -> Temperament {
   Temperament { settings: [preset.setting; 12], absorber: :g_sharp }
@@ -33,9 +35,37 @@ pub fn Temperament.fifths(self) -> [Commas; 12] {
   claim result.sum(fifth => fifth.pythagorean) == -parts_per_comma
   claim result.sum(fifth => fifth.syntonic) == 0
 
+  // Only the absorber differs from its setting, and it differs by the leftover.
+  claim every root: Note {
+    if root != @absorber { result[Int(root)] == @settings[Int(root)] }
+  }
+
+  claim result[Int(@absorber)] == @settings[Int(@absorber)].plus(@leftover())
+
   var fifths = @settings
   fifths[Int(@absorber)] = fifths[Int(@absorber)].plus(@leftover())
   fifths
 }
 
 pub fn Temperament.fifth(self, root: Note) -> Commas { @fifths()[Int(root)] }
+
+// Sets how far the fifth on `root` is from pure. The absorber's size follows from the other eleven,
+// so it can't be set.
+pub fn Temperament.set_fifth(edit self, root: Note, amount: Commas) {
+  claim fails == (root == old @absorber)
+  claim if fails { self == old self } else { @settings[Int(root)] == amount }
+  claim @absorber == old @absorber
+  claim every other: Note {
+    if other != root { @settings[Int(other)] == (old @settings)[Int(other)] }
+  }
+
+  if root == @absorber { fail IsAbsorber {} }
+  @settings[Int(root)] = amount
+}
+
+// The fifth that had the leftover goes back to its own setting.
+pub fn Temperament.set_absorber(edit self, root: Note) {
+  claim @absorber == root and @settings == old @settings
+
+  @absorber = root
+}

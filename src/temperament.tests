@@ -18,3 +18,19 @@ test "the leftover is a comma, nothing, or meantone's diesis" {
   expect Temperament.new(:equal).leftover() == Commas {}
   expect Temperament.new(:meantone).leftover().cents_text() == "+41.06"
 }
+
+test "six fifths of a sixth of a comma leave nothing over, as in Vallotti's temperament" {
+  var temperament = Temperament.new(:pure)
+  for root in [Note.f, :c, :g, :d, :a, :e] {
+    temperament.set_fifth(root, Commas { pythagorean: -140 })
+  }
+
+  expect temperament.leftover() == Commas {} and temperament.fifth(:g_sharp) == Commas {}
+}
+
+test "moving meantone's wolf leaves an ordinary fifth behind" {
+  var temperament = Temperament.new(:meantone)
+  temperament.set_absorber(:c_sharp)
+  expect temperament.fifth(:c_sharp).cents_text() == "+35.68"
+  expect temperament.fifth(:g_sharp).cents_text() == "-5.38"
+}

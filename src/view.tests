@@ -1,14 +1,66 @@
 // A Session runs the view with no terminal.
+import extra/tui { Frame }
+import ./temperament { Temperament }
 
-// Returns the text on the screen after these keys are typed.
-fn screen_after(keys: Str) -> Text {
-  var app = App.new(), session = ui.Session.new((80, 24))
-  session.send_keys(keys)
-  frame = session.render((edit provider) => with ui.View = edit provider { show(edit app) })
-  frame.text()
+const up = "\x1b[A"
+const down = "\x1b[B"
+const right = "\x1b[C"
+const left = "\x1b[D"
+
+fn render(edit session: ui.Session, edit app: App) -> Frame {
+  session.render((edit provider) => with ui.View = edit provider { show(edit app) })
+}
+
+fn type_keys(keys: Str, size: (Int, Int) = (80, 24)) -> (App, Frame) {
+  var app = App.new(), session = ui.Session.new(size)
+  session.send_keys(keys, uses_alt: false)
+  frame = render(edit session, edit app)
+  (app, frame)
+}
+
+fn screen_after(keys: Str) -> Text { type_keys(keys).1.text() }
+
+fn fifths_after(keys: Str) -> Text {
+  type_keys(keys).0.temperament.fifths().map(fifth => fifth.fractions_text()).join(", ")
 }
 
 test "the screen shows the leftover and the fifth that has it" {
   expect screen_after("").contains("Leftover -23.46¢")
   expect screen_after("").contains("G♯–E♭ -1 P -23.46")
+}
+
+test "the selection goes around the circle" {
+  expect type_keys(up).0.selected == :f
+  expect type_keys(down + "j").0.selected == :d
+  expect type_keys("j".repeat(12)).0.selected == :c
+}
+
+test "the absorber makes up for a fifth that's narrowed or widened" {
+  expect fifths_after(left) == "-1/12 P, 0, 0, 0, 0, 0, 0, 0, -11/12 P, 0, 0, 0"
+  expect fifths_after(right + "+") == "+1/6 P, 0, 0, 0, 0, 0, 0, 0, -7/6 P, 0, 0, 0"
+  expect fifths_after("---0") == fifths_after("")
+}
+
+test "Werckmeister III and Kirnberger III can be typed in" {
+  expect fifths_after("]]]]]-j-j-jjj-") == "-1/4 P, -1/4 P, -1/4 P, 0, 0, -1/4 P, 0, 0, 0, 0, 0, 0"
+  expect fifths_after("c]]]]]-j-j-j-jjja")
+    == "-1/4 S, -1/4 S, -1/4 S, -1/4 S, 0, 0, +1 S -1 P, 0, 0, 0, 0, 0"
+}
+
+test "the step stops at its finest and its coarsest" {
+  expect screen_after("[[[").contains("Step: 1/24 Pythagorean comma (P), 0.98¢")
+  expect screen_after("c" + "]".repeat(20)).contains("Step: 1/2 syntonic comma (S), 10.75¢")
+}
+
+test "the absorber can't be set, and the screen says why until the next key" {
+  keys = "jjjjjjjj" + each("-", "+", "0")
+  expect type_keys(keys).0.temperament == Temperament.new(:pure)
+  expect screen_after(keys).contains("G♯–E♭ absorbs the leftover.")
+  expect not screen_after(keys + "j").contains("absorbs the leftover.")
+}
+
+test "a starting point replaces the whole temperament" {
+  expect type_keys("-jap").0.temperament == Temperament.new(:pure)
+  expect type_keys("-jae").0.temperament == Temperament.new(:equal)
+  expect type_keys("-jam").0.temperament == Temperament.new(:meantone)
 }

@@ -30,6 +30,8 @@ fn main() {
   terminal = Exec.stream(child, :input) else panic("it has no terminal")
   var screen = tui.Pane.new(80, 24, 0)
   wait_for(terminal, edit screen, "Leftover -23.46¢")
+  terminal.add("m".bytes)
+  wait_for(terminal, edit screen, "Leftover +41.06¢")
   terminal.add("q".bytes)
 
   // Read to the end, since it can't end while the terminal's buffer is full.
