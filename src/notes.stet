@@ -22,8 +22,11 @@ pub fn Note.fifths_up(self, count: Int) -> Note { Note.all[(Int(self) + count).f
 
 pub fn Note.fifth_name(self) -> Text { "{@label}–{@fifths_up(1).label}" }
 
+pub fn Note.third_name(self) -> Text { "{@label}–{@fifths_up(4).label}" }
+
 test "each note is seven semitones above the one before it" {
   root = each(Note.all)
   expect root.fifths_up(1).semitone == (root.semitone + 7) % 12
+  expect root.fifths_up(4).semitone == (root.semitone + 4) % 12
   expect root.fifths_up(1).fifths_up(-1) == root
 }

@@ -69,3 +69,23 @@ pub fn Temperament.set_absorber(edit self, root: Note) {
 
   @absorber = root
 }
+
+// How far the major third on `root` is from pure. It spans four fifths, and four pure ones make it
+// a syntonic comma wide.
+pub fn Temperament.third(self, root: Note) -> Commas {
+  var third = Commas { syntonic: parts_per_comma }
+  for count in 0..4 { third = third.plus(@fifth(root.fifths_up(count))) }
+  third
+}
+
+pub fn Temperament.leftover_text(self) -> Text {
+  (leftover, name, fifth) = (@leftover(), @absorber.fifth_name(), @fifth(@absorber))
+  outcome = if fifth.width() == :pure {
+    "pure"
+  } else {
+    "{fifth.cents().abs().to_fixed(2)}¢ {fifth.width().name}"
+  }
+
+  fractions = if leftover == Commas {} { "none" } else { leftover.fractions_text() }
+  "Leftover {leftover.cents_text()}¢ ({fractions}) goes to {name}, which is {outcome}."
+}

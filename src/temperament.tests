@@ -34,3 +34,15 @@ test "moving meantone's wolf leaves an ordinary fifth behind" {
   expect temperament.fifth(:c_sharp).cents_text() == "+35.68"
   expect temperament.fifth(:g_sharp).cents_text() == "-5.38"
 }
+
+fn thirds_in_cents(temperament: Temperament) -> Text {
+  Note.all.map(root => temperament.third(root).cents_text()).join(" ")
+}
+
+test "the starting points have their textbook thirds" {
+  expect thirds_in_cents(Temperament.new(:pure))
+    == "+21.51 +21.51 +21.51 +21.51 +21.51 -1.95 -1.95 -1.95 -1.95 +21.51 +21.51 +21.51"
+  expect thirds_in_cents(Temperament.new(:equal)) == List.filled(12, "+13.69").join(" ")
+  expect thirds_in_cents(Temperament.new(:meantone))
+    == "0.00 0.00 0.00 0.00 0.00 +41.06 +41.06 +41.06 +41.06 0.00 0.00 0.00"
+}

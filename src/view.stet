@@ -2,7 +2,12 @@
 import extra/term_ui as ui
 import extra/tui { Key, Run, Style }
 import ./app { App }
-import ./notes { Note }
+import ./circle_table { absorber_mark }
+import ./palette { fifth_style }
+import ./temperament { Temperament }
+
+// With fewer rows than this, the screen does without its trimmings.
+const roomy_rows = 18
 
 const key_hints: List<(Str, Str)> = [
   ("↑↓", "pick"),
@@ -19,17 +24,19 @@ const key_hints: List<(Str, Str)> = [
 ]
 
 pub fn show(edit app: App) {
-  ui.label("Leftover {app.temperament.leftover().cents_text()}¢")
-  for root in Note.all {
-    fifth = app.temperament.fifth(root)
-    ui.label("{root.fifth_name()} {fifth.fractions_text()} {fifth.cents_text()}", style: Style {
-      reverse: root == app.selected,
-    })
-  }
+  ui.label("Harpsichord Temperament Bench", style: Style { bold: true })
+  leftover_line(app.temperament)
 
-  ui.spacer()
-  status_line(app)
-  key_help()
+  // The rest gets only the room that the leftover doesn't need.
+  ui.with_size((_, rows) => {
+    is_roomy = rows >= roomy_rows
+    if is_roomy { ui.separator() }
+    circle_table.show(app)
+    if is_roomy { ui.separator() }
+    status_line(app)
+    key_help()
+  })
+
   ui.intercept_keys(event => {
     :key(key, :plain) = event else return false
     press(edit app, key)
@@ -55,6 +62,12 @@ fn press(edit app: App, key: Key) {
     :char('q') => ui.quit()
     else => {}
   }
+}
+
+// This wraps, so that no part of it is ever cut off.
+fn leftover_line(temperament: Temperament) {
+  style = fifth_style(temperament.fifth(temperament.absorber))
+  ui.text("{absorber_mark} {temperament.leftover_text()}", style: Style { ..style, bold: true })
 }
 
 fn status_line(app: App) {

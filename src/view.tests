@@ -1,6 +1,6 @@
 // A Session runs the view with no terminal.
 import extra/tui { Frame }
-import ./temperament { Temperament }
+import ./notes { Note }
 
 const up = "\x1b[A"
 const down = "\x1b[B"
@@ -25,8 +25,44 @@ fn fifths_after(keys: Str) -> Text {
 }
 
 test "the screen shows the leftover and the fifth that has it" {
-  expect screen_after("").contains("Leftover -23.46¢")
-  expect screen_after("").contains("G♯–E♭ -1 P -23.46")
+  expect screen_after("").contains("Leftover -23.46¢ (-1 P) goes to G♯–E♭, which is 23.46¢ narrow.")
+  expect screen_after("").contains("G♯–E♭* -1 P          -23.46")
+  expect screen_after("ea").contains("Leftover 0.00¢ (none) goes to C–G, which is 1.96¢ narrow.")
+}
+
+// The screen's words, however they're wrapped or padded.
+fn words(frame: Frame) -> Text { frame.text().words().list().join(" ") }
+
+test "the leftover stays in view, however ugly it gets and wherever the selection is" {
+  keys = "]".repeat(7) + "+".repeat(500) + "c[[[[[-" + each("", "k")
+  frame = type_keys(keys, each((200, 60), (80, 24), (40, 12), (24, 8))).1
+  expect words(frame)
+    .contains("Leftover -5885.39¢ (+1/7 S -251 P) goes to G♯–E♭, which is 5885.39¢ narrow.")
+}
+
+test "each fifth is beside the third on its note, in circle order" {
+  rows = screen_after("m").lines().filter(line => line.contains("│"))
+  expect rows.size == 13
+  expect rows[1].starts_with("> C–G    -1/4 S         -5.38") and rows[1].contains("│ C–E     0.00")
+  expect rows[6].starts_with("  B–F♯ ") and rows[6].contains("│ B–E♭  +41.06 ██")
+  expect rows[12].starts_with("  F–C ") and rows[12].contains("│ F–A ")
+}
+
+test "a third is colored by its distance from pure" {
+  runs = type_keys("m").1.runs().flat_map(row => row)
+  colors =
+    ["C–E", "B–E♭"].map(name => runs.first_where(run => run.text.contains(name))?.style.color)
+  expect colors == [tui.Color.numbered(38), tui.Color.numbered(197)]
+}
+
+test "a short screen scrolls to the selected fifth" {
+  root = each(Note.all)
+  frame = type_keys("j".repeat(Int(root)), (40, 16)).1
+  expect ui.highlighted_text(frame).contains(root.fifth_name())
+}
+
+test "a screen of any size can be drawn" (columns: u8, rows: u8) {
+  _ = type_keys("m", (Int(columns), Int(rows)))
 }
 
 test "the selection goes around the circle" {
