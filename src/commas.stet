@@ -37,6 +37,13 @@ pub fn Commas.width(self) -> Width {
   if size < 0 { :narrow } else if size == 0 { :pure } else { :wide }
 }
 
+// Of two opposite amounts, one is narrow exactly when the other is wide.
+pub proof fn opposites_swap_narrow_and_wide(one: Commas, other: Commas) {
+  require one.pythagorean == -other.pythagorean and one.syntonic == -other.syntonic
+
+  claim (one.width() == :narrow) == (other.width() == :wide)
+}
+
 // As in "-5.38", with a sign unless it's exactly zero.
 pub fn Commas.cents_text(self) -> Text {
   sign = match @width() {

@@ -20,6 +20,8 @@ pub table Note | label: Str | semitone: Int {
 // Goes around the circle, backward if `count` is negative.
 pub fn Note.fifths_up(self, count: Int) -> Note { Note.all[(Int(self) + count).floor_mod(12)] }
 
+pub fn Note.middle_name(self) -> Text { "{@label}4" }
+
 pub fn Note.fifth_name(self) -> Text { "{@label}–{@fifths_up(1).label}" }
 
 pub fn Note.third_name(self) -> Text { "{@label}–{@fifths_up(4).label}" }

@@ -73,9 +73,28 @@ pub fn Temperament.set_absorber(edit self, root: Note) {
 // How far the major third on `root` is from pure. It spans four fifths, and four pure ones make it
 // a syntonic comma wide.
 pub fn Temperament.third(self, root: Note) -> Commas {
-  var third = Commas { syntonic: parts_per_comma }
-  for count in 0..4 { third = third.plus(@fifth(root.fifths_up(count))) }
-  third
+  Commas { syntonic: parts_per_comma }
+    .plus(@fifth(root))
+    .plus(@fifth(root.fifths_up(1)))
+    .plus(@fifth(root.fifths_up(2)))
+    .plus(@fifth(root.fifths_up(3)))
+}
+
+// How far `note` is above its equal-tempered pitch. A is the reference, so it never moves.
+pub fn Temperament.offset(self, note: Note) -> Commas {
+  claim if note == :a { result == Commas {} }
+
+  @offset_from_c(note).minus(@offset_from_c(:a))
+}
+
+// Adds up how much wider than equal the fifths from C to `note` are.
+fn Temperament.offset_from_c(self, note: Note) -> Commas {
+  fifths = @fifths()
+  chain = fifths[..Int(note)]
+  Commas {
+    pythagorean: chain.sum(fifth => fifth.pythagorean) + chain.size * parts_per_comma / 12,
+    syntonic: chain.sum(fifth => fifth.syntonic),
+  }
 }
 
 pub fn Temperament.leftover_text(self) -> Text {
