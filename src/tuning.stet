@@ -1,0 +1,44 @@
+// A temperament at a reference pitch: the frequencies of its notes, and the beats between them.
+import ./commas { Width }
+import ./notes { Note }
+import ./pair { Pair }
+import ./temperament { Temperament }
+
+type Hertz = Decimal(3)
+
+// The frequency of A4.
+pub type Reference = Hertz where it > 0
+
+pub fn read_reference(text: Str) -> Reference? { Reference.of(try Hertz.read(text.trim())) }
+
+pub data Tuning { temperament: Temperament, reference: Reference }
+
+// What a tuner hears in a pair. The partials are the two that nearly coincide, in Hz.
+pub data Beat { pair: Pair, low_partial: F64, high_partial: F64, width: Width }
+
+pub fn Tuning.reference_text(self) -> Text {
+  "A4 = {@reference.text().without_trailing_zeros()} Hz"
+}
+
+// The frequency of `note` in the middle octave, in Hz.
+pub fn Tuning.frequency(self, note: Note) -> F64 {
+  cents = 100.0 * F64(note.semitone - Note.a.semitone) + @temperament.offset(note).cents()
+  F64(@reference) * (cents / 1200.0).exp2()
+}
+
+pub fn Tuning.beat(self, pair: Pair) -> Beat {
+  (low_number, high_number) = pair.interval.partials
+  Beat {
+    pair,
+    low_partial: F64(low_number) * @frequency(pair.low),
+    high_partial: F64(high_number) * @frequency(pair.high),
+    // This comes from the exact amounts, since rounding could tip a pure pair's partials either
+    // way.
+    width: pair.error(@temperament).width(),
+  }
+}
+
+// Beats a second.
+pub fn Beat.rate(self) -> F64 { (@high_partial - @low_partial).abs() }
+
+pub fn Beat.rate_text(self) -> Text { @rate().to_fixed(2) }

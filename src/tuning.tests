@@ -1,0 +1,55 @@
+import ./model { Edit }
+import ./temperament { Preset }
+
+fn describe(preset: Preset, reference: Reference, pair: Pair) -> Text {
+  beat = Tuning { temperament: Temperament.new(preset), reference }.beat(pair)
+  "{pair.name()} {beat.width.name} {beat.rate_text()}"
+}
+
+test "equal temperament beats at the rates in the piano tuners' tables" {
+  expect describe(:equal, 440, Pair.for_fifth(:c)) == "C4–G4 narrow 0.89"
+  expect describe(:equal, 440, Pair.for_fifth(:d)) == "D4–A4 narrow 0.99"
+  expect describe(:equal, 440, Pair.for_fifth(:f)) == "C4–F4 wide 1.18"
+  expect describe(:equal, 440, Pair.for_fifth(:a)) == "E4–A4 wide 1.49"
+  expect describe(:equal, 440, Pair.for_third(:c)) == "C4–E4 wide 10.38"
+  expect describe(:equal, 440, Pair.for_third(:g_sharp)) == "C4–G♯4 narrow 16.48"
+}
+
+test "a pure interval doesn't beat" {
+  expect describe(:pure, 415, Pair.for_fifth(:a)) == "E4–A4 pure 0.00"
+  expect describe(:meantone, 415, Pair.for_third(:c)) == "C4–E4 pure 0.00"
+  expect describe(:meantone, 415, Pair.for_third(:a)) == "C♯4–A4 pure 0.00"
+}
+
+test "A4 is at the reference pitch wherever the leftover goes" {
+  temperament = model.edited(each(Preset.all), [:absorb(each(Note.all))])
+  expect Tuning { temperament, reference: 392.5 }.frequency(:a) == 392.5
+}
+
+test "every pair beats as it does in the plain model" (
+  preset: Preset,
+  edits: List<Edit>,
+  reference: Reference,
+) {
+  tuning = Tuning { temperament: model.edited(preset, edits), reference }
+  hertz = model.frequencies(tuning.temperament, F64(reference))
+  for root in Note.all {
+    expect (tuning.frequency(root) / hertz[root.middle_name()] - 1.0).abs() < 1e-12
+    for pair in [Pair.for_fifth(root), Pair.for_third(root)] {
+      (beat, heard) = (tuning.beat(pair), model.listen(hertz, pair.name()))
+      expect pair.interval.title == heard.interval and beat.width.name == heard.width
+      expect (beat.rate() - heard.rate).abs() < 1e-11 * F64(reference)
+    }
+  }
+}
+
+test read_reference {
+  "415"      => 415
+  " 415.305" => 415.305
+  "0"        => none
+  "-440"     => none
+  ""         => none
+  "440 Hz"   => none
+  "nan"      => none
+  "1e99"     => none
+}
