@@ -3,7 +3,9 @@ import extra/term_ui as ui
 import extra/tui { Run, Style }
 import ./app { App }
 import ./notes { Note }
+import ./pair { Pair }
 import ./palette { fifth_style, third_bar, third_style }
+import ./tuning { Tuning }
 
 // Marks the fifth that absorbs the leftover.
 pub const absorber_mark = "*"
@@ -11,7 +13,7 @@ pub const absorber_mark = "*"
 const min_bar_width = 3
 
 // A narrow screen gives up every part of the table but the core.
-type Part = core | commas
+type Part = core | fifth_beats | commas | third_beats
 
 // `cells` has one for each note. `width` is enough for everyday values, so that the columns hold
 // still while a key is pressed, and it grows for others.
@@ -30,28 +32,57 @@ fn Column.new(
 }
 
 fn all_columns(app: App) -> List<Column> {
-  tuning = app.temperament
+  temperament = app.tuning.temperament
   [
     Column(:core, "  Fifth", 8, cell: root => fifth_name(app, root)),
     Column(:commas, "Commas", 13, cell: root => {
-      Run { text: tuning.fifth(root).fractions_text(), style: fifth_style(tuning.fifth(root)) }
+      Run {
+        text: temperament.fifth(root).fractions_text(),
+        style: fifth_style(temperament.fifth(root)),
+      }
     }),
     Column(:core, "Cents", 6, is_number: true, cell: root => {
-      Run { text: tuning.fifth(root).cents_text(), style: fifth_style(tuning.fifth(root)) }
+      Run {
+        text: temperament.fifth(root).cents_text(),
+        style: fifth_style(temperament.fifth(root)),
+      }
     }),
+    pair_column(:fifth_beats, app.tuning, Pair.for_fifth),
+    rate_column(:fifth_beats, app.tuning, Pair.for_fifth),
     Column(:core, "│", 1, cell: _ => Run { text: "│", style: Style { dim: true } }),
     Column(:core, "Third", 5, cell: root => {
-      Run { text: root.third_name(), style: third_style(tuning.third(root)) }
+      Run { text: root.third_name(), style: third_style(temperament.third(root)) }
     }),
     Column(:core, "Cents", 6, is_number: true, cell: root => {
-      Run { text: tuning.third(root).cents_text(), style: third_style(tuning.third(root)) }
+      Run {
+        text: temperament.third(root).cents_text(),
+        style: third_style(temperament.third(root)),
+      }
     }),
+    pair_column(:third_beats, app.tuning, Pair.for_third),
+    rate_column(:third_beats, app.tuning, Pair.for_third),
   ]
+}
+
+// "Wide" or "narrow" is only ever written beside the two notes that it's true of.
+fn pair_column(part: Part, tuning: Tuning, pair_on: fn(Note) -> Pair) -> Column {
+  Column(part, " Play", 19, cell: root => {
+    beat = tuning.beat(pair_on(root))
+    Run {
+      text: " {beat.pair.name().pad_end(7)} {beat.pair.interval.short_title} {beat.width.name}",
+    }
+  })
+}
+
+fn rate_column(part: Part, tuning: Tuning, pair_on: fn(Note) -> Pair) -> Column {
+  Column(part, "Beats/s", 7, is_number: true, cell: root => {
+    Run { text: tuning.beat(pair_on(root)).rate_text(), style: Style { bold: true } }
+  })
 }
 
 fn fifth_name(app: App, root: Note) -> Run {
   pointer = if root == app.selected { ">" } else { " " }
-  mark = if root == app.temperament.absorber { absorber_mark } else { "" }
+  mark = if root == app.tuning.temperament.absorber { absorber_mark } else { "" }
   Run {
     text: "{pointer} {root.fifth_name()}{mark}",
     style: Style { reverse: root == app.selected },
@@ -61,12 +92,14 @@ fn fifth_name(app: App, root: Note) -> Run {
 // The columns that fit in `width`, with the thirds' bars in whatever room is left.
 fn fitted_columns(app: App, width: Size, gap: Size) -> List<Column> {
   var columns = all_columns(app)
-  if room_left(columns, width, gap) < 0 { columns.retain(column => column.part != :commas) }
+  for part in [Part.third_beats, :commas, :fifth_beats] {
+    if room_left(columns, width, gap) < 0 { columns.retain(column => column.part != part) }
+  }
 
   bar_width = room_left(columns, width, gap) - gap
   if bar_width >= min_bar_width {
     columns.push(Column(:core, "", 0, cell: root => {
-      third = app.temperament.third(root)
+      third = app.tuning.temperament.third(root)
       Run { text: third_bar(third, bar_width), style: third_style(third) }
     }))
   }

@@ -4,7 +4,7 @@ import ./notes { Note }
 import ./pair { Pair }
 import ./temperament { Temperament }
 
-type Hertz = Decimal(3)
+pub type Hertz = Decimal(3)
 
 // The frequency of A4.
 pub type Reference = Hertz where it > 0
@@ -42,3 +42,11 @@ pub fn Tuning.beat(self, pair: Pair) -> Beat {
 pub fn Beat.rate(self) -> F64 { (@high_partial - @low_partial).abs() }
 
 pub fn Beat.rate_text(self) -> Text { @rate().to_fixed(2) }
+
+// As in "D4–G4 fourth, wide, 1.33/s: 4 × D4 = 1174.66 Hz, 3 × G4 = 1175.99 Hz".
+pub fn Beat.explanation(self) -> Text {
+  (low_number, high_number) = @pair.interval.partials
+  low = "{low_number} × {@pair.low.middle_name()} = {@low_partial.to_fixed(2)} Hz"
+  high = "{high_number} × {@pair.high.middle_name()} = {@high_partial.to_fixed(2)} Hz"
+  "{@pair.name()} {@pair.interval.title}, {@width.name}, {@rate_text()}/s: {low}, {high}"
+}

@@ -3,11 +3,15 @@ import extra/term_ui as ui
 import extra/tui { Key, Run, Style }
 import ./app { App }
 import ./circle_table { absorber_mark }
+import ./pair { Pair }
 import ./palette { fifth_style }
 import ./temperament { Temperament }
+import ./tuning { Tuning }
 
 // With fewer rows than this, the screen does without its trimmings.
-const roomy_rows = 18
+const roomy_rows = 20
+
+const refusal_style = Style { color: :red, bold: true }
 
 const key_hints: List<(Str, Str)> = [
   ("↑↓", "pick"),
@@ -20,22 +24,30 @@ const key_hints: List<(Str, Str)> = [
   ("p", "all pure"),
   ("e", "equal"),
   ("m", "meantone"),
+  ("r", "reference pitch"),
   ("q", "quit"),
 ]
 
 pub fn show(edit app: App) {
-  ui.label("Harpsichord Temperament Bench", style: Style { bold: true })
-  leftover_line(app.temperament)
+  title_line(app.tuning)
+  leftover_line(app.tuning.temperament)
 
   // The rest gets only the room that the leftover doesn't need.
   ui.with_size((_, rows) => {
     is_roomy = rows >= roomy_rows
     if is_roomy { ui.separator() }
     circle_table.show(app)
-    if is_roomy { ui.separator() }
+    if is_roomy {
+      ui.separator()
+      ui.text(app.tuning.beat(Pair.for_fifth(app.selected)).explanation())
+      ui.text(app.tuning.beat(Pair.for_third(app.selected)).explanation())
+    }
+
     status_line(app)
     key_help()
   })
+
+  if app.typed_reference is not none { return reference_dialog(edit app) }
 
   ui.intercept_keys(event => {
     :key(key, :plain) = event else return false
@@ -59,9 +71,30 @@ fn press(edit app: App, key: Key) {
     :char('p') => app.start_from(:pure)
     :char('e') => app.start_from(:equal)
     :char('m') => app.start_from(:meantone)
+    :char('r') => app.typed_reference = ""
     :char('q') => ui.quit()
     else => {}
   }
+}
+
+fn reference_dialog(edit app: App) {
+  ui.dialog("reference", "Reference pitch of A4, in Hz", () => {
+    edit typed = app.typed_reference else return
+    if ui.text_input("hertz", edit typed, placeholder: "such as 392, 415 or 440") {
+      app.enter_reference()
+    }
+
+    if ui.is_pressed(:escape) { app.close_reference() }
+    if app.notice is some(:refused(message)) { ui.text(message, style: refusal_style) }
+    ui.label("Enter sets it, and Esc leaves it as it is.", style: Style { dim: true })
+  })
+}
+
+fn title_line(tuning: Tuning) {
+  ui.row(gap: 2, () => {
+    ui.label("Harpsichord Temperament Bench", style: Style { bold: true }, width: :fill)
+    ui.label(tuning.reference_text(), style: Style { bold: true })
+  })
 }
 
 // This wraps, so that no part of it is ever cut off.
@@ -74,7 +107,7 @@ fn status_line(app: App) {
   match app.notice {
     none => ui.text("Step: {app.step.title()}, {app.step.amount().cents().to_fixed(2)}¢")
     some(:done(message)) => ui.text(message, style: Style { color: :green })
-    some(:refused(message)) => ui.text(message, style: Style { color: :red, bold: true })
+    some(:refused(message)) => ui.text(message, style: refusal_style)
   }
 }
 

@@ -6,6 +6,7 @@ const up = "\x1b[A"
 const down = "\x1b[B"
 const right = "\x1b[C"
 const left = "\x1b[D"
+const escape = "\x1b"
 
 fn render(edit session: ui.Session, edit app: App) -> Frame {
   session.render((edit provider) => with ui.View = edit provider { show(edit app) })
@@ -21,7 +22,7 @@ fn type_keys(keys: Str, size: (Int, Int) = (80, 24)) -> (App, Frame) {
 fn screen_after(keys: Str) -> Text { type_keys(keys).1.text() }
 
 fn fifths_after(keys: Str) -> Text {
-  type_keys(keys).0.temperament.fifths().map(fifth => fifth.fractions_text()).join(", ")
+  type_keys(keys).0.tuning.temperament.fifths().map(fifth => fifth.fractions_text()).join(", ")
 }
 
 test "the screen shows the leftover and the fifth that has it" {
@@ -90,13 +91,43 @@ test "the step stops at its finest and its coarsest" {
 
 test "the absorber can't be set, and the screen says why until the next key" {
   keys = "jjjjjjjj" + each("-", "+", "0")
-  expect type_keys(keys).0.temperament == Temperament.new(:pure)
+  expect type_keys(keys).0.tuning.temperament == Temperament.new(:pure)
   expect screen_after(keys).contains("G♯–E♭ absorbs the leftover.")
   expect not screen_after(keys + "j").contains("absorbs the leftover.")
 }
 
 test "a starting point replaces the whole temperament" {
-  expect type_keys("-jap").0.temperament == Temperament.new(:pure)
-  expect type_keys("-jae").0.temperament == Temperament.new(:equal)
-  expect type_keys("-jam").0.temperament == Temperament.new(:meantone)
+  expect type_keys("-jap").0.tuning.temperament == Temperament.new(:pure)
+  expect type_keys("-jae").0.tuning.temperament == Temperament.new(:equal)
+  expect type_keys("-jam").0.tuning.temperament == Temperament.new(:meantone)
+}
+
+test "a narrow fifth that's played as a fourth is shown as a wide fourth" {
+  screen = words(type_keys("er440\rj").1)
+  expect screen.contains("C–G -1/12 P -1.96 C4–G4 5th narrow 0.89 │")
+  expect screen.contains("G–D -1/12 P -1.96 D4–G4 4th wide 1.33 │")
+  expect screen.contains("D4–G4 fourth, wide, 1.33/s: 4 × D4 = 1174.66 Hz, 3 × G4 = 1175.99 Hz")
+  expect screen.contains("G4–B4 major third, wide, 15.56/s: 5 × G4 = 1959.98 Hz")
+}
+
+test "a wide screen has the thirds' beat rates too" {
+  screen = words(type_keys("er440\r", (130, 40)).1)
+  expect screen.contains("C–E +13.69 C4–E4 3rd wide 10.38")
+  expect screen.contains("G♯–C +13.69 C4–G♯4 6th narrow 16.48")
+}
+
+test "the reference pitch is typed in, and outlasts a new starting point" {
+  expect screen_after("").contains("A4 = 415 Hz")
+  expect screen_after("r392.5\rm").contains("A4 = 392.5 Hz")
+}
+
+test "a reference that isn't a pitch is refused, and its keys do nothing else" {
+  keys = "r" + each("", "0", "-440", "meq") + "\r"
+  expect screen_after(keys).contains("Type a number above 0")
+  expect type_keys(keys + escape).0 == App.new()
+}
+
+test "a refused reference can be corrected" {
+  screen = screen_after("r44o\r\x7f0\r")
+  expect screen.contains("A4 = 440 Hz") and not screen.contains("Type a number")
 }
