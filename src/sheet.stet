@@ -1,0 +1,89 @@
+// The sheet that the tuner takes to the instrument, as plain text.
+import unicode { format_table }
+import ./notes { Note }
+import ./pair { Pair }
+import ./tuning { Beat, Tuning }
+import ./tuning_order { tuning_order }
+
+const beat_titles: List<Text> = ["Play", "Interval", "Is", "Beats/s", "A minute", "Listen at"]
+const beat_alignments: List<unicode.Align> = [:left, :left, :left, :right, :right, :right]
+
+pub fn text(tuning: Tuning) -> Text {
+  """
+    HARPSICHORD TUNING SHEET
+
+    {tuning.reference_text()}. Every note is in the middle octave, from middle C (C4) to B4.
+    {tuning.temperament.leftover_text()}
+
+    FIFTHS AND FOURTHS
+    Set A4 to the reference. Then, in this order, tune each pair pure, and raise or
+    lower the note shown until it beats at the rate given. The last is only a check.
+
+    {fifths_table(tuning)}
+    THIRDS AND SIXTHS, TO CHECK BY
+
+    {thirds_table(tuning)}
+    THE TEMPERAMENT
+    P is the Pythagorean comma and S the syntonic. Cents are from pure.
+
+    {circle_table(tuning)}
+    """
+}
+
+fn beat_cells(beat: Beat) -> List<Text> {
+  (low_number, high_number) = beat.pair.interval.partials
+  [
+    beat.pair.name(),
+    beat.pair.interval.title,
+    beat.width.name,
+    beat.rate_text(),
+    (beat.rate() * 60.0).to_fixed(0),
+    "{beat.low_partial.to_fixed(0)} Hz ({low_number}:{high_number})",
+  ]
+}
+
+// A table of pairs, each after a cell that says what it's for.
+fn beats_table(tuning: Tuning, title: Str, pairs: [(Text, Pair)]) -> Text {
+  var rows: List<List<Text>> = [[Text(title)] + beat_titles]
+  for (purpose, pair) in pairs { rows.push([purpose] + beat_cells(tuning.beat(pair))) }
+  format_table(rows, [unicode.Align.left] + beat_alignments)
+}
+
+fn fifths_table(tuning: Tuning) -> Text {
+  absorber = tuning.temperament.absorber
+  var pairs = tuning_order(absorber).map(move => {
+    name = move.note.middle_name()
+    instruction = match move.pull(tuning.temperament) {
+      :lower => "lower {name}"
+      :leave => "tune {name}"
+      :raise => "raise {name}"
+    }
+
+    (instruction, move.pair)
+  })
+
+  pairs.push(("check", Pair.for_fifth(absorber)))
+  beats_table(tuning, "From pure", pairs)
+}
+
+fn thirds_table(tuning: Tuning) -> Text {
+  beats_table(tuning, "Third", Note.all.map(root => (root.third_name(), Pair.for_third(root))))
+}
+
+fn circle_table(tuning: Tuning) -> Text {
+  var rows: List<List<Text>> = [["Note", "Hz", "Fifth", "Commas", "Cents", "Third", "Cents"]]
+  for root in Note.all {
+    fifth = tuning.temperament.fifth(root)
+    rows.push([
+      root.middle_name(),
+      tuning.frequency(root).to_fixed(2),
+      root.fifth_name(),
+      fifth.fractions_text(),
+      fifth.cents_text(),
+      root.third_name(),
+      tuning.temperament.third(root).cents_text(),
+    ])
+  }
+
+  format_table(rows, [:left, :right, :left, :left, :right, :left, :right])
+}
