@@ -5,6 +5,8 @@ import ./app { App }
 import ./circle_table { absorber_mark }
 import ./pair { Pair }
 import ./palette { fifth_style }
+import ./sheet
+import ./sheet_file
 import ./temperament { Temperament }
 import ./tuning { Tuning }
 
@@ -25,6 +27,7 @@ const key_hints: List<(Str, Str)> = [
   ("e", "equal"),
   ("m", "meantone"),
   ("r", "reference pitch"),
+  ("s", "save sheet"),
   ("q", "quit"),
 ]
 
@@ -72,9 +75,19 @@ fn press(edit app: App, key: Key) {
     :char('e') => app.start_from(:equal)
     :char('m') => app.start_from(:meantone)
     :char('r') => app.typed_reference = ""
+    :char('s') => save_sheet(edit app)
     :char('q') => ui.quit()
     else => {}
   }
+}
+
+fn save_sheet(edit app: App) {
+  name = sheet_file.save(sheet.text(app.tuning)) catch e {
+    app.notice = :refused("Not saved: {e}")
+    return
+  }
+
+  app.notice = :done("Saved the sheet as {name}.")
 }
 
 fn reference_dialog(edit app: App) {

@@ -1,6 +1,9 @@
 // A Session runs the view with no terminal.
+import system { FakeDisk }
 import extra/tui { Frame }
 import ./notes { Note }
+
+with Fs, Disk, FileInfo, FileControl = FakeDisk.new()
 
 const up = "\x1b[A"
 const down = "\x1b[B"
@@ -130,4 +133,16 @@ test "a reference that isn't a pitch is refused, and its keys do nothing else" {
 test "a refused reference can be corrected" {
   screen = screen_after("r44o\r\x7f0\r")
   expect screen.contains("A4 = 440 Hz") and not screen.contains("Type a number")
+}
+
+test "s saves the sheet for what's on the screen, once, and names the file" {
+  (app, frame) = type_keys("mr440\rs")
+  expect frame.text().contains("Saved the sheet as tuning-sheet-1.txt.")
+  expect Fs.files.keys() == ["tuning-sheet-1.txt"]
+  expect Fs.files["tuning-sheet-1.txt"] == sheet.text(app.tuning).bytes
+}
+
+test "a sheet that can't be saved is reported, and leaves no file" {
+  Fs.free_bytes = 0
+  expect screen_after("s").contains("Not saved") and Fs.files.is_empty()
 }

@@ -2,6 +2,7 @@
 //
 // Keep this to starting, a key or two and quitting. Test whole screens with a ui.Session.
 import exec
+import io
 import net
 import settings
 import tasks
@@ -32,6 +33,12 @@ fn main() {
   wait_for(terminal, edit screen, "Leftover -23.46¢")
   terminal.add("m".bytes)
   wait_for(terminal, edit screen, "Leftover +41.06¢")
+  terminal.add("r440\rs".bytes)
+  wait_for(terminal, edit screen, "Saved the sheet as tuning-sheet-1.txt.")
+  if not io.read_text("tuning-sheet-1.txt").contains("A4 = 440 Hz") {
+    panic("it's the wrong sheet")
+  }
+
   terminal.add("q".bytes)
 
   // Read to the end, since it can't end while the terminal's buffer is full.

@@ -1,0 +1,17 @@
+import system { FakeDisk }
+import tasks
+
+with Fs, Disk, FileInfo, FileControl = FakeDisk.new()
+
+test "a sheet never replaces a file" {
+  Fs.files["tuning-sheet-1.txt"] = copy "last week's".bytes
+  expect save("today's") == "tuning-sheet-2.txt"
+  expect io.read_text("tuning-sheet-1.txt") == "last week's"
+  expect io.read_text("tuning-sheet-2.txt") == "today's"
+}
+
+test "sheets that are saved at the same moment each get a file" {
+  sheets = ["pure", "equal", "meantone"]
+  names = simulate(only: [], () => tasks.map(sheets, sheet => save(sheet)))
+  for index, name in names { expect io.read_text("./{name}") == sheets[index] }
+}
