@@ -9,10 +9,14 @@ import ./tuning { Reference, Tuning, read_reference }
 const first_reference: Reference = 415
 
 // What the tuner is told about the last key.
-pub type Notice = done(Text) | refused(Text)
+pub type Notice = done(Text) | refused(Text) | unsaved
 
 pub data App {
   tuning: Tuning,
+  // The tunings to go back to, the latest last.
+  history: List<Tuning> = [],
+  // The temperament on the last sheet that was saved.
+  saved: Temperament? = none,
   // The root of the fifth that the keys act on.
   selected: Note = :c,
   step: Step,
@@ -39,16 +43,24 @@ pub fn App.widen(edit self) {
 pub fn App.make_pure(edit self) { @set_fifth(Commas {}) }
 
 fn App.set_fifth(edit self, amount: Commas) {
-  @tuning.temperament.set_fifth(@selected, amount) catch _ {
+  var changed = copy @tuning
+  changed.temperament.set_fifth(@selected, amount) catch _ {
     name = @selected.fifth_name()
     @notice = :refused("{name} absorbs the leftover. To set it, first press a on another fifth.")
+    return
   }
+
+  @retune(changed)
 }
 
-pub fn App.absorb_here(edit self) { @tuning.temperament.set_absorber(@selected) }
+pub fn App.absorb_here(edit self) {
+  var changed = copy @tuning
+  changed.temperament.set_absorber(@selected)
+  @retune(changed)
+}
 
 pub fn App.start_from(edit self, preset: Preset) {
-  @tuning.temperament = Temperament.new(preset)
+  @retune(Tuning { ..@tuning, temperament: Temperament.new(preset) })
   @notice = :done("Started from {preset.title}.")
 }
 
@@ -60,8 +72,26 @@ pub fn App.enter_reference(edit self) {
     return
   }
 
-  @tuning.reference = reference
+  @retune(Tuning { ..@tuning, reference })
   @close_reference()
 }
 
 pub fn App.close_reference(edit self) { (@typed_reference, @notice) = (none, none) }
+
+// Every change to the tuning comes through here, so that it can be undone.
+fn App.retune(edit self, changed: Tuning) {
+  if changed != @tuning { @history.push(replace(edit @tuning, changed)) }
+}
+
+pub fn App.undo(edit self) {
+  match @history.pop() {
+    some(earlier) => @tuning = earlier
+    none => @notice = :refused("There's nothing to undo.")
+  }
+}
+
+// Whether quitting would lose a temperament that's neither on a sheet nor a starting point.
+pub fn App.has_unsaved_work(self) -> Bool {
+  current = @tuning.temperament
+  @saved != current and Preset.all.all(preset => Temperament.new(preset) != current)
+}

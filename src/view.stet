@@ -27,6 +27,7 @@ const key_hints: List<(Str, Str)> = [
   ("e", "equal"),
   ("m", "meantone"),
   ("r", "reference pitch"),
+  ("u", "undo"),
   ("s", "save sheet"),
   ("q", "quit"),
 ]
@@ -60,6 +61,7 @@ pub fn show(edit app: App) {
 }
 
 fn press(edit app: App, key: Key) {
+  was_warned = app.notice is some(:unsaved)
   app.notice = none
   match key {
     :up | :char('k') => app.move_selection(-1)
@@ -75,7 +77,9 @@ fn press(edit app: App, key: Key) {
     :char('e') => app.start_from(:equal)
     :char('m') => app.start_from(:meantone)
     :char('r') => app.typed_reference = ""
+    :char('u') => app.undo()
     :char('s') => save_sheet(edit app)
+    :char('q') if app.has_unsaved_work() and not was_warned => app.notice = :unsaved
     :char('q') => ui.quit()
     else => {}
   }
@@ -87,6 +91,7 @@ fn save_sheet(edit app: App) {
     return
   }
 
+  app.saved = app.tuning.temperament
   app.notice = :done("Saved the sheet as {name}.")
 }
 
@@ -121,6 +126,10 @@ fn status_line(app: App) {
     none => ui.text("Step: {app.step.title()}, {app.step.amount().cents().to_fixed(2)}¢")
     some(:done(message)) => ui.text(message, style: Style { color: :green })
     some(:refused(message)) => ui.text(message, style: refusal_style)
+    some(:unsaved) => ui.text(
+      "This isn't saved. Press s to save a sheet, or q again to quit.",
+      style: refusal_style,
+    )
   }
 }
 

@@ -1,6 +1,7 @@
 // A Session runs the view with no terminal.
 import system { FakeDisk }
 import extra/tui { Frame }
+import ./model
 import ./notes { Note }
 
 with Fs, Disk, FileInfo, FileControl = FakeDisk.new()
@@ -145,4 +146,53 @@ test "s saves the sheet for what's on the screen, once, and names the file" {
 test "a sheet that can't be saved is reported, and leaves no file" {
   Fs.free_bytes = 0
   expect screen_after("s").contains("Not saved") and Fs.files.is_empty()
+}
+
+test "u undoes one change of any kind" {
+  change = each("-", "+", "0", "a", "p", "e", "m", "r440\r")
+  expect type_keys("--" + change).0.tuning != type_keys("--").0.tuning
+  expect type_keys("--" + change + "u").0.tuning == type_keys("--").0.tuning
+}
+
+test "a key that changed nothing leaves nothing to undo" {
+  expect screen_after("0pjjjjjjjja-u").contains("There's nothing to undo.")
+}
+
+fn quits_after(keys: Str) -> Bool {
+  var app = App.new(), session = ui.Session.new((80, 24))
+  session.send_keys(keys)
+  _ = render(edit session, edit app)
+  session.has_quit()
+}
+
+test "q asks first if a temperament would be lost" {
+  expect quits_after(each("q", "mq", "-uq", "-sq", "-qq", "-qsq"))
+  expect not quits_after(each("-q", "-s-q", "-qjq"))
+  expect screen_after("-q").contains("q again to quit")
+}
+
+test "a save that failed doesn't count as saved" {
+  Fs.free_bytes = 0
+  expect not quits_after("-sq")
+}
+
+type Choices = List<u8> where it.size <= 60
+
+test "after any keys, the screen has the leftover and rates that the plain model hears" (
+  choices: Choices,
+) {
+  keys = "jk-+0a[]cpemu".char_list()
+  (app, frame) = type_keys(choices.map(choice => "{keys[choice % keys.size]}").join(""))
+  expect frame.text().contains(app.tuning.temperament.leftover_text())
+
+  hertz = model.frequencies(app.tuning.temperament, 415.0)
+  rows = frame.text().lines().filter(line => line.contains("│"))
+  expect rows.size == 13
+  for row in rows[1..] {
+    [pair, interval, width, rate] =
+      row.cut_text("│").0.words().list().last_items(4) else panic("{row} has no beat rate")
+    heard = model.listen(hertz, pair)
+    expect (interval == "5th") == (heard.interval == "fifth") and width == heard.width
+    expect rate.to_float() is some(shown) and (shown - heard.rate).abs() <= 0.005001
+  }
 }
