@@ -1,6 +1,6 @@
 // Types into the built program, PROGRAM, on a terminal of its own, and checks what it draws.
 //
-// Keep this to starting, a key or two and quitting. Test whole screens with a ui.Session.
+// Whole screens are tested in src/view.tests.
 import exec
 import io
 import net
@@ -39,6 +39,19 @@ fn main() {
     panic("it's the wrong sheet")
   }
 
+  // Holds a key down for a minute's worth of half commas, which is some twenty octaves.
+  terminal.add("]]]]]]]".bytes)
+  for presses in 1..=2000 {
+    terminal.add("+".bytes)
+    wait_for(
+      terminal,
+      edit screen,
+      if presses % 2 == 0 { "(+3 S -{presses / 2 + 1} P)" } else { "(+3 S -{presses + 2}/2 P)" },
+    )
+  }
+
+  terminal.add("s".bytes)
+  wait_for(terminal, edit screen, "Saved the sheet as tuning-sheet-2.txt.")
   terminal.add("q".bytes)
 
   // Read to the end, since it can't end while the terminal's buffer is full.
