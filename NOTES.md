@@ -17,3 +17,22 @@
 5. "Wide" and "narrow" are true of the two notes named. A narrow fifth that's turned into a fourth
    is a wide fourth, with the fourth's own rate.
 6. Saving a sheet never destroys a file, and I'm told if it wasn't saved.
+
+## Other rules
+- The bench opens on pure fifths. Each starting point puts the leftover on G♯–E♭, and leaves the
+  reference pitch and the step as they are.
+- The absorber can't be narrowed, widened or made pure, since its size follows from the other
+  eleven. The screen says so.
+- Nothing limits how far a fifth may be tempered.
+- A key keeps its usual name wherever the wolf is, so the third on B is written B–E♭.
+- A third that would leave the middle octave is played as a minor sixth, by its partials 8 and 5.
+- Strings are taken to be harmonic: the nth partial is n times the fundamental.
+- Only an exactly pure pair is called pure. One that's off by too little to show still says which
+  way.
+- The reference pitch is any number above 0 with up to three decimals.
+- The sheet tunes outward from A4 both ways, and the absorber's pair is only a check.
+- `q` asks once if the temperament is neither a starting point nor the one last saved. Ctrl-C
+  doesn't ask.
+- A sheet is for reading. The program doesn't load one.
+- A narrow screen drops the thirds' beat rates, then the commas, then the fifths' beat rates. A
+  short one scrolls.
