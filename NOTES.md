@@ -29,7 +29,8 @@
 - Strings are taken to be harmonic: the nth partial is n times the fundamental.
 - Only an exactly pure pair is called pure. One that's off by too little to show still says which
   way.
-- The reference pitch is any number above 0 with up to three decimals.
+- The reference pitch is any number above 0 with up to three decimals. It's asked for at the foot of
+  the screen, in place of the list of keys.
 - The sheet tunes outward from A4 both ways, and the absorber's pair is only a check.
 - `q` asks once if the temperament is neither a starting point nor the one last saved. Ctrl-C
   doesn't ask.

@@ -13,6 +13,8 @@ import ./tuning { Tuning }
 // With fewer rows than this, the screen does without its trimmings.
 const roomy_rows = 20
 
+const reference_question = "Reference pitch of A4, in Hz"
+
 const refusal_style = Style { color: :red, bold: true }
 
 const key_hints: List<(Str, Str)> = [
@@ -36,7 +38,8 @@ pub fn show(edit app: App) {
   title_line(app.tuning)
   leftover_line(app.tuning.temperament)
 
-  // The rest gets only the room that the leftover doesn't need.
+  // The rest gets only the room that the leftover doesn't need. None of it may be a dialog or an
+  // overlay, since those float and could cover the leftover.
   ui.with_size((_, rows) => {
     is_roomy = rows >= roomy_rows
     if is_roomy { ui.separator() }
@@ -47,11 +50,18 @@ pub fn show(edit app: App) {
       ui.text(app.tuning.beat(Pair.for_third(app.selected)).explanation())
     }
 
-    status_line(app)
-    key_help()
+    if app.typed_reference is none {
+      status_line(app)
+      key_help()
+    } else if is_roomy {
+      ui.panel(reference_question, () => reference_input(edit app))
+    } else {
+      ui.label(reference_question, style: Style { bold: true })
+      reference_input(edit app)
+    }
   })
 
-  if app.typed_reference is not none { return reference_dialog(edit app) }
+  if app.typed_reference is not none { return }
 
   ui.intercept_keys(event => {
     :key(key, :plain) = event else return false
@@ -95,17 +105,15 @@ fn save_sheet(edit app: App) {
   app.notice = :done("Saved the sheet as {name}.")
 }
 
-fn reference_dialog(edit app: App) {
-  ui.dialog("reference", "Reference pitch of A4, in Hz", () => {
-    edit typed = app.typed_reference else return
-    if ui.text_input("hertz", edit typed, placeholder: "such as 392, 415 or 440") {
-      app.enter_reference()
-    }
+fn reference_input(edit app: App) {
+  edit typed = app.typed_reference else return
+  if ui.text_input("hertz", edit typed, placeholder: "such as 392, 415 or 440") {
+    app.enter_reference()
+  }
 
-    if ui.is_pressed(:escape) { app.close_reference() }
-    if app.notice is some(:refused(message)) { ui.text(message, style: refusal_style) }
-    ui.label("Enter sets it, and Esc leaves it as it is.", style: Style { dim: true })
-  })
+  if ui.is_pressed(:escape) { app.close_reference() }
+  if app.notice is some(:refused(message)) { ui.text(message, style: refusal_style) }
+  ui.label("Enter sets it, and Esc leaves it as it is.", style: Style { dim: true })
 }
 
 fn title_line(tuning: Tuning) {

@@ -38,11 +38,30 @@ test "the screen shows the leftover and the fifth that has it" {
 // The screen's words, however they're wrapped or padded.
 fn words(frame: Frame) -> Text { frame.text().words().list().join(" ") }
 
+// Keys that make a leftover of several octaves, in fractions of both commas.
+const ugly_keys = "]".repeat(7) + "+".repeat(500) + "c[[[[[-"
+const ugly_leftover = "Leftover -5885.39¢ (+1/7 S -251 P) goes to G♯–E♭, which is 5885.39¢ narrow."
+
 test "the leftover stays in view, however ugly it gets and wherever the selection is" {
-  keys = "]".repeat(7) + "+".repeat(500) + "c[[[[[-" + each("", "k")
-  frame = type_keys(keys, each((200, 60), (80, 24), (40, 12), (24, 8))).1
-  expect words(frame)
-    .contains("Leftover -5885.39¢ (+1/7 S -251 P) goes to G♯–E♭, which is 5885.39¢ narrow.")
+  frame = type_keys(ugly_keys + each("", "k"), each((200, 60), (80, 24), (40, 12), (24, 8))).1
+  expect words(frame).contains(ugly_leftover)
+}
+
+test "the question about the reference pitch doesn't hide the leftover" {
+  screen = words(type_keys("mr0\r", each((40, 8), (24, 8), (80, 24))).1)
+  expect screen.contains("Leftover +41.06¢ (+3 S -1 P) goes to G♯–E♭, which is 35.68¢ wide.")
+  expect screen.contains("Reference pitch") and screen.contains("Type a number above 0")
+}
+
+test "no question or message hides the leftover, down to a screen of 24 by 8" {
+  var app = type_keys(ugly_keys).0, session = ui.Session.new((80, 24))
+  session.send_keys(each("", "r", "r0\r", "r" + "9".repeat(200) + "\r", "s", "q", "kkkk-"))
+  for columns in [24, 25, 40, 79, 80, 200] {
+    for rows in 8..=25 {
+      session.resize((columns, rows))
+      expect words(render(edit session, edit app)).contains(ugly_leftover)
+    }
+  }
 }
 
 test "each fifth is beside the third on its note, in circle order" {
@@ -129,6 +148,23 @@ test "a reference that isn't a pitch is refused, and its keys do nothing else" {
   keys = "r" + each("", "0", "-440", "meq") + "\r"
   expect screen_after(keys).contains("Type a number above 0")
   expect type_keys(keys + escape).0 == App.new()
+}
+
+test "the reference can be set or left on a screen that has no room to ask for it" {
+  size = (each(0, 1, 24), each(0, 1, 2, 5))
+  expect type_keys("r440\r", size).0.tuning.reference == 440
+  expect type_keys("r440" + escape, size).0 == App.new()
+}
+
+test "a reference that's half typed outlasts a change of size" {
+  var app = App.new(), session = ui.Session.new((80, 24))
+  for (keys, size) in [("r4", (80, 24)), ("4", (40, 8)), ("0\r", (80, 24))] {
+    session.resize(size)
+    session.send_keys(keys)
+    _ = render(edit session, edit app)
+  }
+
+  expect app.tuning.reference == 440
 }
 
 test "a refused reference can be corrected" {
