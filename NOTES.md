@@ -36,4 +36,4 @@
   doesn't ask.
 - A sheet is for reading. The program doesn't load one.
 - A narrow screen drops the thirds' beat rates, then the commas, then the fifths' beat rates. A
-  short one scrolls.
+  short one scrolls, and cuts the list of keys short to keep the selected fifth in view.

@@ -136,7 +136,10 @@ pub fn show(app: App) {
     room = max(height - 1, 1)
     shown = min(room, 12)
     first = (Int(app.selected) - shown / 2).clamp(0, 12 - shown)
-    draw_row(columns, gap, column => Run { text: column.title, style: Style { dim: true } })
+    if height > 1 {
+      draw_row(columns, gap, column => Run { text: column.title, style: Style { dim: true } })
+    }
+
     ui.column(gap: room / shown - 1, () => {
       for row in first..first + shown { draw_row(columns, gap, column => column.cells[row]) }
     })

@@ -52,7 +52,7 @@ pub fn show(edit app: App) {
 
     if app.typed_reference is none {
       status_line(app)
-      key_help()
+      ui.column(height: :at_most(max_help_rows(rows)), () => key_help())
     } else if is_roomy {
       ui.panel(reference_question, () => reference_input(edit app))
     } else {
@@ -139,6 +139,12 @@ fn status_line(app: App) {
       style: refusal_style,
     )
   }
+}
+
+// On a narrow screen the list of keys is long enough to crowd out the table. It has to leave room
+// for the trimmings, or without those, for the titles, the selected fifth and two rows of status.
+fn max_help_rows(rows: Size) -> Size {
+  if rows >= roomy_rows { rows / 4 } else { max(rows - 4, 1) }
 }
 
 // The spaces inside a hint don't break, so a key stays on the same line as its meaning.

@@ -85,6 +85,16 @@ test "a short screen scrolls to the selected fifth" {
   expect ui.highlighted_text(frame).contains(root.fifth_name())
 }
 
+test "the list of keys never crowds out the selected fifth, down to a screen of 24 by 8" {
+  var app = type_keys(each("k", "mjjjjj", "e-")).0, session = ui.Session.new((80, 24))
+  for columns in [24, 25, 40, 79, 80, 200] {
+    for rows in 8..=25 {
+      session.resize((columns, rows))
+      expect ui.highlighted_text(render(edit session, edit app)).contains(app.selected.fifth_name())
+    }
+  }
+}
+
 test "a screen of any size can be drawn" (columns: u8, rows: u8) {
   _ = type_keys("m", (Int(columns), Int(rows)))
 }
