@@ -1,4 +1,4 @@
-import ./model { Edit }
+import ./model { Edit, number }
 import ./temperament { Preset, Temperament }
 
 // The cells of each row of the table whose first title is `title`.
@@ -9,8 +9,6 @@ fn table_rows(sheet: Str, title: Str) -> List<List<Text>> {
     line.split_text("  ").filter(cell => not cell.is_blank()).map(cell => Text(cell.trim()))
   })
 }
-
-fn number(cell: Str) -> F64 { cell.to_float() else panic("{cell} isn't a number") }
 
 test "the meantone sheet starts from A and ends at the wolf, within 80 columns" {
   sheet = text(Tuning { temperament: Temperament.new(:meantone), reference: 440 })
@@ -34,11 +32,69 @@ test "every line of a sheet is true of the notes that it names" (
     expect cells[2] == heard.interval and cells[3] == heard.width
     expect (number(cells[4]) - heard.rate).abs() <= 0.005001
     expect (number(cells[5]) - heard.rate * 60.0).abs() <= 0.5001
+    [listen_at, "Hz", partials] = cells[6].words().list() else panic("{cells[6]} isn't a pitch")
+    expect model.is_rounded(listen_at, heard.low.hertz, places: 0)
+    expect partials == "({heard.low.number}:{heard.high.number})"
   }
 
   for cells in table_rows(sheet, "Note") {
     expect (number(cells[1]) - hertz[cells[0]]).abs() <= 0.005001
   }
+}
+
+test "each third is named beside its own two notes" {
+  sheet = text(Tuning { temperament: Temperament.new(each(Preset.all)), reference: 415 })
+  (rows, thirds) = (table_rows(sheet, "Third"), model.names_around_circle(4))
+  expect rows.map(cells => cells[0]) == thirds
+  expect rows.map(cells => cells[1]) == thirds.map(third => model.keys_to_play(third))
+}
+
+test "the last table has each note's own fifth and third, and how far they are from pure" (
+  preset: Preset,
+  edits: List<Edit>,
+) {
+  temperament = model.edited(preset, edits)
+  hertz = model.frequencies(temperament, 415.0)
+  rows = table_rows(text(Tuning { temperament, reference: 415 }), "Note")
+  expect rows.map(cells => cells[2]) == model.names_around_circle(7)
+  expect rows.map(cells => cells[5]) == model.names_around_circle(4)
+  for cells in rows {
+    [note, _, fifth, commas, fifth_cents, third, third_cents] = cells else panic("{cells}")
+    expect note == "{fifth.cut_text("–").0}4"
+    expect model.shows_commas(commas, model.cents_from_pure(hertz, fifth))
+    expect model.shows_cents(fifth_cents, model.cents_from_pure(hertz, fifth))
+    expect model.shows_cents(third_cents, model.cents_from_pure(hertz, third))
+  }
+}
+
+test "the pair that's only a check is the absorber's, wherever that is" {
+  absorber = each(Note.all)
+  temperament = model.edited(:meantone, [:absorb(absorber)])
+  sheet = text(Tuning { temperament, reference: 415 })
+  name = model.names_around_circle(7)[Int(absorber)]
+  expect table_rows(sheet, "From pure")[11][..2] == ["check", model.keys_to_play(name)]
+  expect sheet.contains("Leftover +41.06¢ (+3 S -1 P) goes to {name}, which is 35.68¢ wide.")
+}
+
+test "a pair that's off by too little to count still says which way to pull" {
+  instructions = [(11, -12), (0, 0), (-11, 12)].map(((pythagorean, syntonic)) => {
+    temperament = model.edited(:pure, [:set(:a, pythagorean, syntonic)])
+    table_rows(text(Tuning { temperament, reference: 415 }), "From pure")[0][..5].join(", ")
+  })
+
+  expect instructions == [
+    "lower E4, E4–A4, fourth, wide, 0.00",
+    "tune E4, E4–A4, fourth, pure, 0.00",
+    "raise E4, E4–A4, fourth, narrow, 0.00",
+  ]
+}
+
+test "the titles say what's in each column" {
+  sheet = text(Tuning { temperament: Temperament.new(:equal), reference: 415 })
+  lines = sheet.lines().map(line => line.words().list().join(" "))
+  expect lines.has("From pure Play Interval Is Beats/s A minute Listen at")
+  expect lines.has("Third Play Interval Is Beats/s A minute Listen at")
+  expect lines.has("Note Hz Fifth Commas Cents Third Cents")
 }
 
 test "a tuner who does just what the sheet says ends up in the temperament" (
