@@ -79,6 +79,14 @@ test "a third is colored by its distance from pure" {
   expect colors == [tui.Color.numbered(38), tui.Color.numbered(197)]
 }
 
+test "the leftover has the color of the fifth that absorbs it" {
+  colors = ["e", "m", "-------"].map(keys => {
+    type_keys(keys).1.runs()[1].first_where(run => run.text.contains("Leftover"))?.style.color
+  })
+
+  expect colors == [tui.Color.numbered(34), tui.Color.numbered(197), tui.Color.numbered(202)]
+}
+
 test "a short screen scrolls to the selected fifth" {
   root = each(Note.all)
   frame = type_keys("j".repeat(Int(root)), (40, 16)).1
@@ -141,6 +149,23 @@ test "a narrow fifth that's played as a fourth is shown as a wide fourth" {
   expect screen.contains("G–D -1/12 P -1.96 D4–G4 4th wide 1.33 │")
   expect screen.contains("D4–G4 fourth, wide, 1.33/s: 4 × D4 = 1174.66 Hz, 3 × G4 = 1175.99 Hz")
   expect screen.contains("G4–B4 major third, wide, 15.56/s: 5 × G4 = 1959.98 Hz")
+}
+
+test "the partials under the table are those of the selected fifth and its third" {
+  at = each(0..12)
+  (app, frame) = type_keys("m-jjj+r392.5\rkkk" + "j".repeat(at))
+  hertz = model.frequencies(app.tuning.temperament, 392.5)
+  lines = frame.text().lines().filter(line => line.contains("×"))
+  expect lines.size == 2
+  for index, semitones in [7, 4] {
+    keys = model.keys_to_play(model.names_around_circle(semitones)[at])
+    (low_key, some(high_key)) = keys.cut_text("–") else panic("{keys} isn't a pair")
+    model.Heard { interval, width, rate, low, high } = model.listen(hertz, keys)
+    expect lines[index]
+      == "{keys} {interval}, {width}, {rate.to_fixed(2)}/s: "
+        + "{low.number} × {low_key} = {low.hertz.to_fixed(2)} Hz, "
+        + "{high.number} × {high_key} = {high.hertz.to_fixed(2)} Hz"
+  }
 }
 
 test "a wide screen has the thirds' beat rates too" {
