@@ -143,6 +143,15 @@ test "a starting point replaces the whole temperament" {
   expect type_keys("-jam").0.tuning.temperament == Temperament.new(:meantone)
 }
 
+test "a starting point leaves the step as it is" {
+  expect screen_after("c]]]]]" + each("p", "e", "m") + "j").contains("Step: 1/4 syntonic comma (S)")
+}
+
+test "the other keys for a job do the same as the first" {
+  (first, other) = each(("k", up), ("j", down), ("-", left), ("-", "h"), ("+", "l"), ("+", "="))
+  expect type_keys(other).0 == type_keys(first).0
+}
+
 test "a narrow fifth that's played as a fourth is shown as a wide fourth" {
   screen = words(type_keys("er440\rj").1)
   expect screen.contains("C–G -1/12 P -1.96 C4–G4 5th narrow 0.89 │")

@@ -1,0 +1,134 @@
+// Presses generated keys, on the real screen and on a plain bench that follows NOTES.md, and
+// compares the two after each.
+import system { FakeDisk }
+import extra/term_ui as ui
+import ./app { App }
+import ./model
+import ./view
+
+with Fs, Disk, FileInfo, FileControl = FakeDisk.new()
+
+table Press  | keys: Str {
+  down       | "j"
+  up         | "k"
+  narrow     | "-"
+  widen      | "+"
+  make_pure  | "0"
+  absorb     | "a"
+  finer      | "["
+  coarser    | "]"
+  comma      | "c"
+  all_pure   | "p"
+  equal      | "e"
+  meantone   | "m"
+  pitch_440  | "r440\r"
+  pitch_392  | "r392.5\r"
+  pitch_kept | "r0\r\x1b"
+  undo       | "u"
+  save       | "s"
+}
+
+type Presses = List<Press> where it.size <= 40
+
+const pythagorean_cents = 23.460010384649013
+const syntonic_cents = 21.506289596714854
+
+// An amount in 840ths of each comma.
+data Amount { p: Int = 0, s: Int = 0 }
+
+fn Amount.cents(self) -> F64 {
+  (F64(@p) * pythagorean_cents + F64(@s) * syntonic_cents) / 840.0
+}
+
+// What undo brings back. Fifths are numbered around the circle from C, so 8 is G♯–E♭.
+data Work { settings: [Amount; 12], absorber: Int = 8, reference: Text = "415" }
+
+data Bench {
+  work: Work = Work { settings: [Amount {}; 12] },
+  earlier: List<Work> = [],
+  selected: Int = 0,
+  divisor: Int = 12,
+  is_syntonic: Bool = false,
+}
+
+fn Bench.press(edit self, press: Press) {
+  var work = copy @work
+  parts = 840 / @divisor * if press == :narrow { -1 } else { 1 }
+  divisors = [2, 3, 4, 5, 6, 7, 8, 12, 24]
+  match press {
+    :down => @selected = (@selected + 1) % 12
+    :up => @selected = (@selected + 11) % 12
+    :narrow | :widen | :make_pure if @selected == work.absorber => {}
+    :narrow | :widen if @is_syntonic => work.settings[@selected].s += parts
+    :narrow | :widen => work.settings[@selected].p += parts
+    :make_pure => work.settings[@selected] = Amount {}
+    :absorb => work.absorber = @selected
+    :finer => @divisor = divisors.first_where(divisor => divisor > @divisor) else 24
+    :coarser => @divisor = divisors.last_where(divisor => divisor < @divisor) else 2
+    :comma => @is_syntonic = not @is_syntonic
+    :all_pure => work = Work { settings: [Amount {}; 12], reference: work.reference }
+    :equal => work = Work { settings: [Amount { p: -70 }; 12], reference: work.reference }
+    :meantone => work = Work { settings: [Amount { s: -210 }; 12], reference: work.reference }
+    :pitch_440 => work.reference = "440"
+    :pitch_392 => work.reference = "392.5"
+    :pitch_kept | :save => {}
+    :undo => {
+      if @earlier.pop() is some(before) { @work = before }
+      return
+    }
+  }
+
+  if work != @work { @earlier.push(replace(edit @work, work)) }
+}
+
+// Whether `line` says what's left over, where it goes and what it makes of that fifth.
+fn shows_leftover(line: Str, work: Work) -> Bool {
+  leftover = -pythagorean_cents - work.settings.sum(setting => setting.cents())
+  fifth = work.settings[work.absorber].cents() + leftover
+  outcome = if fifth.abs() < 1e-8 {
+    "pure"
+  } else {
+    "{fifth.abs().to_fixed(2)}¢ {if fifth > 0.0 { "wide" } else { "narrow" }}"
+  }
+
+  (cents, some(rest)) = line.trim_prefix("* Leftover ").cut_text("¢ (") else return false
+  (commas, some(ending)) = rest.cut_text(") ") else return false
+  model.shows_cents(cents, leftover)
+    and model.shows_commas(if commas == "none" { "0" } else { commas }, leftover)
+    and ending == "goes to {model.names_around_circle(7)[work.absorber]}, which is {outcome}."
+}
+
+fn expect_same_as_plain_bench(presses: [Press]) {
+  var app = App.new(), bench = Bench {}, session = ui.Session.new((100, 24))
+  for press in presses {
+    bench.press(press)
+    session.send_keys(press.keys, uses_alt: false)
+    frame = session.render((edit provider) => with ui.View = edit provider { view.show(edit app) })
+    lines = frame.text().lines()
+    expect lines[0].ends_with("A4 = {bench.work.reference} Hz")
+    expect shows_leftover(lines[1], bench.work)
+    expect ui.highlighted_text(frame).contains(model.names_around_circle(7)[bench.selected])
+
+    comma = if bench.is_syntonic { "syntonic comma (S)" } else { "Pythagorean comma (P)" }
+    expect app.step.title() == "1/{bench.divisor} {comma}"
+    for at, fifth in app.tuning.temperament.fifths() {
+      if at == bench.work.absorber { continue }
+      expect Amount { p: fifth.pythagorean, s: fifth.syntonic } == bench.work.settings[at]
+    }
+  }
+}
+
+test "the bench does what the plain one does, key by key" (presses: Presses) {
+  expect_same_as_plain_bench(presses)
+}
+
+test "no key disturbs what it isn't for, once everything has been changed" {
+  changes = [Press.meantone, :absorb, :down, :coarser, :widen, :comma, :narrow, :pitch_440]
+  expect_same_as_plain_bench(changes + [each(Press.all), :narrow, :undo, :undo])
+}
+
+test "every size of step narrows by its own fraction of either comma" {
+  var presses: List<Press> = [:finer, each(:finer, :comma)]
+  for _ in 0..9 { presses.extend([:narrow, :coarser]) }
+  expect_same_as_plain_bench(presses)
+}
