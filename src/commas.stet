@@ -31,10 +31,47 @@ fn Commas.scaled_size(self) -> i128 {
 
 pub fn Commas.cents(self) -> F64 { F64(@scaled_size()) / units_per_cent / F64(parts_per_comma) }
 
+// How much an amount raises a note, in 840ths of 10^-17 cents. The claims have their own copy of
+// the commas' sizes, so that a slip in the code's can't change both.
+pub spec fn Commas.height(self) -> Int {
+  @pythagorean * 23_46001038464901293 + @syntonic * 21_50628959671485353
+}
+
 // The width of an interval that differs from pure by this amount.
 pub fn Commas.width(self) -> Width {
+  // It's wide if the amount raises its top note, and narrow if it lowers it.
+  claim (result == :wide) == (@height() > 0)
+  claim (result == :narrow) == (@height() < 0)
+
+  // Whatever the commas' sizes, adding them never narrows, and taking them away never widens.
+  claim if @pythagorean >= 0 and @syntonic >= 0 { result != :narrow }
+  claim if @pythagorean <= 0 and @syntonic <= 0 { result != :wide }
+
+  // Nothing that's tempered is called pure. With more parts than this, the rounded sizes of the two
+  // commas could cancel.
+  claim if -1_000_000_000_000_000_000 <= @pythagorean <= 1_000_000_000_000_000_000 {
+    (result == :pure) == (@pythagorean == 0 and @syntonic == 0)
+  } by {
+    small_amounts_never_cancel(self)
+  }
+
   size = @scaled_size()
   if size < 0 { :narrow } else if size == 0 { :pure } else { :wide }
+}
+
+// The two sizes have no common factor, as these multipliers from Euclid's algorithm show.
+proof fn small_amounts_never_cancel(amount: Commas) {
+  spec multiple =
+    -56_527_167_742_640_299 * amount.pythagorean - 51_819_654_792_258_036 * amount.syntonic
+
+  claim if amount.height() == 0 and -syntonic_size < amount.pythagorean < syntonic_size {
+    amount.pythagorean == 0
+  }
+
+  if amount.height() == 0 {
+    prove amount.pythagorean == multiple * syntonic_size
+    prove multiple <= -1 or multiple == 0 or multiple >= 1
+  }
 }
 
 // Of two opposite amounts, one is narrow exactly when the other is wide.

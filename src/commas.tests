@@ -1,3 +1,5 @@
+import big { Integer }
+
 test "the commas have the sizes of their ratios" {
   pythagorean = 1200.0 * (531441.0 / 524288.0).log2()
   syntonic = 1200.0 * (81.0 / 80.0).log2()
@@ -17,4 +19,27 @@ test "an amount too small to show still has its sign" {
   expect hair.width() == :narrow and hair.cents_text() == "-0.00"
   expect hair.negated().width() == :wide and hair.negated().cents_text() == "+0.00"
   expect Commas {}.width() == :pure and Commas {}.cents_text() == "0.00"
+}
+
+// Multiplies out (531441/524288)^pythagorean × (81/80)^syntonic, and compares it with 1.
+fn width_by_whole_numbers(amount: Commas) -> Width {
+  var above = Integer.from_int(1), below = Integer.from_int(1)
+  for (top, bottom, count) in [(531441, 524288, amount.pythagorean), (81, 80, amount.syntonic)] {
+    above = above.mul(Integer.from_int(if count > 0 { top } else { bottom }).pow(count.abs()))
+    below = below.mul(Integer.from_int(if count > 0 { bottom } else { top }).pow(count.abs()))
+  }
+
+  order = above.compare(below)
+  if order > 0 { :wide } else if order < 0 { :narrow } else { :pure }
+}
+
+test "wide means a larger ratio, even where the two commas all but cancel" {
+  // Each of these comes closer to cancelling than any smaller amount does.
+  (pythagorean, syntonic) =
+    each((0, 0), (1, -1), (11, -12), (1398, -1525), (7001, -7637), (22401, -24436))
+  for nudge in -1..=1 {
+    amount = Commas { pythagorean, syntonic: syntonic + nudge }
+    expect amount.width() == width_by_whole_numbers(amount)
+    expect amount.negated().width() == width_by_whole_numbers(amount.negated())
+  }
 }
