@@ -1,5 +1,6 @@
 // A temperament at a reference pitch: the frequencies of its notes, and the beats between them.
 import ./commas { Width }
+import ./heights { harmonic, pitch }
 import ./notes { Note }
 import ./pair { Pair }
 import ./temperament { Temperament }
@@ -27,6 +28,14 @@ pub fn Tuning.frequency(self, note: Note) -> F64 {
 }
 
 pub fn Tuning.beat(self, pair: Pair) -> Beat {
+  spec low = pitch(pair.low, @temperament.offset(pair.low)) + harmonic(pair.interval.partials.0)
+  spec high = pitch(pair.high, @temperament.offset(pair.high)) + harmonic(pair.interval.partials.1)
+
+  // The pair is wide if its high note's partial is the higher of the two, and narrow if it's lower.
+  claim result.pair == pair
+  claim (result.width == :wide) == (high > low)
+  claim (result.width == :narrow) == (high < low)
+
   (low_number, high_number) = pair.interval.partials
   Beat {
     pair,
