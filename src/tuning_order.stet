@@ -1,4 +1,5 @@
 // The order to tune in, and which way to pull each string.
+import ./heights { harmonic, pitch }
 import ./notes { Note }
 import ./pair { Pair }
 import ./temperament { Temperament }
@@ -28,12 +29,43 @@ pub fn tuning_order(absorber: Note) -> List<Move> {
 }
 
 pub fn Move.pull(self, temperament: Temperament) -> Pull {
+  spec low = pitch(@pair.low, temperament.offset(@pair.low)) + harmonic(@pair.interval.partials.0)
+  spec high =
+    pitch(@pair.high, temperament.offset(@pair.high)) + harmonic(@pair.interval.partials.1)
+
+  // When the pair is pure, this string's partial is level with the other's. It's raised if it has
+  // to end up above that, and lowered if below.
+  spec rise = if @note == @pair.low { low - high } else { high - low }
+  claim (result == :raise) == (rise > 0)
+  claim (result == :lower) == (rise < 0)
+
   is_high_note = @note == @pair.high
   match @pair.error(temperament).width() {
     :wide => if is_high_note { :raise } else { :lower }
     :narrow => if is_high_note { :lower } else { :raise }
     :pure => :leave
   }
+}
+
+// Turning a fifth into a fourth never has the tuner pull the wrong way. However it's played, a
+// fifth is narrowed by raising its root or lowering its other note, and widened by the opposite.
+pub proof fn a_fourth_is_pulled_as_its_fifth_is(temperament: Temperament, root: Note, move: Move) {
+  require move.pair == Pair.for_fifth(root)
+
+  spec tempering = temperament.fifth(root).height()
+  spec pull = move.pull(temperament)
+
+  claim if tempering < 0 {
+    pull == if move.note == root { :raise } else { :lower }
+  }
+
+  claim if tempering > 0 {
+    pull == if move.note == root { :lower } else { :raise }
+  }
+
+  claim if tempering == 0 { pull == :leave }
+
+  pair.a_fourth_mirrors_its_fifth(temperament, root)
 }
 
 test "every note but A is tuned once, from one that's already in tune" {
