@@ -32,15 +32,42 @@ pub fn App.new() -> App {
 
 pub fn App.move_selection(edit self, count: Int) { @selected = @selected.fifths_up(count) }
 
+// Whether the tuning is as it was, apart from the selected fifth and what the absorber makes up.
+// With the absorber selected, it has to be just as it was.
+spec fn App.changed_only_selected(self, before: App) -> Bool {
+  @tuning.reference == before.tuning.reference
+    and @tuning.temperament.differs_only_at(before.selected, before.tuning.temperament)
+    and (before.can_set_selected() or @tuning == before.tuning)
+}
+
+spec fn App.can_set_selected(self) -> Bool { @selected != @tuning.temperament.absorber }
+
 pub fn App.narrow(edit self) {
+  claim @changed_only_selected(old self)
+  claim if @can_set_selected() {
+    @tuning.temperament.fifth(@selected).height()
+      == (old @tuning).temperament.fifth(@selected).height() - @step.amount().height()
+  }
+
   @set_fifth(@tuning.temperament.fifth(@selected).minus(@step.amount()))
 }
 
 pub fn App.widen(edit self) {
+  claim @changed_only_selected(old self)
+  claim if @can_set_selected() {
+    @tuning.temperament.fifth(@selected).height()
+      == (old @tuning).temperament.fifth(@selected).height() + @step.amount().height()
+  }
+
   @set_fifth(@tuning.temperament.fifth(@selected).plus(@step.amount()))
 }
 
-pub fn App.make_pure(edit self) { @set_fifth(Commas {}) }
+pub fn App.make_pure(edit self) {
+  claim @changed_only_selected(old self)
+  claim if @can_set_selected() { @tuning.temperament.fifth(@selected) == Commas {} }
+
+  @set_fifth(Commas {})
+}
 
 fn App.set_fifth(edit self, amount: Commas) {
   var changed = copy @tuning
@@ -60,6 +87,10 @@ pub fn App.absorb_here(edit self) {
 }
 
 pub fn App.start_from(edit self, preset: Preset) {
+  // Only the temperament is replaced, and its leftover goes to G♯–E♭.
+  claim @tuning.temperament == Temperament.new(preset) and @tuning.temperament.absorber == :g_sharp
+  claim @tuning.reference == old @tuning.reference and @step == old @step
+
   @retune(Tuning { ..@tuning, temperament: Temperament.new(preset) })
   @notice = :done("Started from {preset.title}.")
 }

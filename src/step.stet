@@ -30,6 +30,9 @@ pub fn Step.switch_comma(edit self) {
 }
 
 pub fn Step.amount(self) -> Commas {
+  // So a key never does nothing, or the opposite of what it says.
+  claim result.height() > 0
+
   parts = parts_per_comma / divisors[@fineness]
   match @comma {
     :pythagorean => Commas { pythagorean: parts }

@@ -47,7 +47,18 @@ pub fn Temperament.fifths(self) -> [Commas; 12] {
   fifths
 }
 
-pub fn Temperament.fifth(self, root: Note) -> Commas { @fifths()[Int(root)] }
+pub fn Temperament.fifth(self, root: Note) -> Commas {
+  claim if root != @absorber { result == @settings[Int(root)] }
+
+  @fifths()[Int(root)]
+}
+
+// Whether every setting but the one on `root` is as it was, and the same fifth has the leftover.
+pub spec fn Temperament.differs_only_at(self, root: Note, before: Temperament) -> Bool {
+  @absorber == before.absorber and every other: Note {
+    if other != root { @settings[Int(other)] == before.settings[Int(other)] }
+  }
+}
 
 // Sets how far the fifth on `root` is from pure. The absorber's size follows from the other eleven,
 // so it can't be set.
