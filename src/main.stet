@@ -7,7 +7,11 @@ import screen_io { ScreenIo }
 import terminal
 import extra/term_ui as ui
 import ./app { App }
+import ./sheet_file
 import ./view
+
+// Nothing else touches a file, so the claims on this function hold for the whole program.
+claim never uses files except [sheet_file.save]
 
 // Works out a harpsichord temperament on the whole terminal. The keys are listed on the screen.
 data Options is cli.Cli {}

@@ -3,9 +3,12 @@ import io
 
 // Saves the sheet under the first free name, and returns that name.
 pub fn save(sheet: Str) -> Text {
-  // The only way that it writes is one that can't replace a file, and success means that it wrote.
+  // The only way that it writes is one that can't replace a file, and success means that it wrote
+  // this sheet.
   claim never uses files except [files.read, io.save_new]
-  claim if succeeds { io.save_new returned _ }
+  claim if succeeds {
+    any io.save_new(_, written, _) returned _ { written == sheet.bytes }
+  }
 
   var number = 0
   loop {

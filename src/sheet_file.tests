@@ -10,6 +10,13 @@ test "a sheet never replaces a file" {
   expect io.read_text("tuning-sheet-2.txt") == "today's"
 }
 
+test "a name that a folder has is passed over, and a gap in the numbers is used" {
+  io.make_folders("./tuning-sheet-1.txt")
+  io.save("./tuning-sheet-3.txt", "")
+  expect [save("one"), save("two")] == ["tuning-sheet-2.txt", "tuning-sheet-4.txt"]
+  expect io.read_text("./tuning-sheet-3.txt") == ""
+}
+
 test "sheets that are saved at the same moment each get a file" {
   sheets = ["pure", "equal", "meantone"]
   names = simulate(only: [], () => tasks.map(sheets, sheet => save(sheet)))

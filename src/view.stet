@@ -96,6 +96,13 @@ fn press(edit app: App, key: Key) {
 }
 
 fn save_sheet(edit app: App) {
+  // The tuner is told that it's saved only if it is. If not, that's said, and it stays unsaved.
+  claim if sheet_file.save returned _ {
+    app.notice is some(:done(_)) and app.saved == app.tuning.temperament
+  } else {
+    app.notice is some(:refused(_)) and app.saved == old app.saved
+  }
+
   name = sheet_file.save(sheet.text(app.tuning)) catch e {
     app.notice = :refused("Not saved: {e}")
     return

@@ -1,4 +1,6 @@
 // A Session runs the view with no terminal.
+import io
+import sim
 import system { FakeDisk }
 import extra/tui { Frame }
 import ./model
@@ -226,6 +228,28 @@ test "s saves the sheet for what's on the screen, once, and names the file" {
 test "a sheet that can't be saved is reported, and leaves no file" {
   Fs.free_bytes = 0
   expect screen_after("s").contains("Not saved") and Fs.files.is_empty()
+}
+
+test "whatever the disk does, an old sheet is kept and the screen says if there's a new one" {
+  io.save("./tuning-sheet-1.txt", "last week's")
+  (app, frame) = simulate(() => type_keys("-s"))
+  if frame.text().contains("Not saved") {
+    expect app.has_unsaved_work()
+  } else {
+    expect frame.text().contains("Saved the sheet as tuning-sheet-2.txt.")
+
+    // The power fails as soon as the tuner has been told.
+    Disk.restart(Sim.below(9))
+    expect io.read_text("./tuning-sheet-2.txt") == sheet.text(app.tuning)
+  }
+
+  expect io.read_text("./tuning-sheet-1.txt") == "last week's"
+}
+
+test "a failed save is reported in view of the leftover, down to a screen of 24 by 8" {
+  Fs.free_bytes = 0
+  screen = words(type_keys(ugly_keys + "s", each((24, 8), (40, 8), (24, 25), (80, 24))).1)
+  expect screen.contains(ugly_leftover) and screen.contains("Not saved")
 }
 
 test "u undoes one change of any kind" {
