@@ -97,6 +97,14 @@ test "the titles say what's in each column" {
   expect lines.has("Note Hz Fifth Commas Cents Third Cents")
 }
 
+// The tuner in the next test doesn't read the instructions, so change the two together.
+test "the instructions are to start each pair from pure" {
+  sheet = text(Tuning { temperament: Temperament.new(:equal), reference: 415 })
+  instructions = "Set A4 to the reference. Then, in this order, tune each pair pure, and raise or "
+    + "lower the note shown until it beats at the rate given."
+  expect sheet.words().list().join(" ").contains(instructions)
+}
+
 test "a tuner who does just what the sheet says ends up in the temperament" (
   preset: Preset,
   edits: List<Edit>,

@@ -109,6 +109,19 @@ test "a screen of any size can be drawn" (columns: u8, rows: u8) {
   _ = type_keys("m", (Int(columns), Int(rows)))
 }
 
+test "the pointer marks the selected fifth alone, for a terminal with no highlighting" {
+  root = each(Note.all)
+  marked = screen_after("j".repeat(Int(root))).lines().filter(line => line.starts_with(">"))
+  expect marked.size == 1 and marked[0].starts_with("> {root.fifth_name()}")
+}
+
+test "the list of keys is whole at 80 by 24, and says what each key does" {
+  expect screen_after("").replace("\u{a0}", " ").lines().last_items(2) == [
+    "↑↓ pick  ← narrow  → widen  0 pure  a absorb here  [ ] step  c comma  p all pure",
+    "e equal  m meantone  r reference pitch  u undo  s save sheet  q quit",
+  ]
+}
+
 test "the selection goes around the circle" {
   expect type_keys(up).0.selected == :f
   expect type_keys(down + "j").0.selected == :d
