@@ -3,6 +3,7 @@ import io
 import sim
 import system { FakeDisk }
 import extra/tui { Frame }
+import ./commas { Commas }
 import ./model
 import ./notes { Note }
 
@@ -37,8 +38,8 @@ test "the screen shows the leftover and the fifth that has it" {
   expect screen_after("ea").contains("Leftover 0.00¢ (none) goes to C–G, which is 1.96¢ narrow.")
 }
 
-// The screen's words, however they're wrapped or padded.
-fn words(frame: Frame) -> Text { frame.text().words().list().join(" ") }
+// The screen's words, however they're wrapped or padded. A line may also break after a dash.
+fn words(frame: Frame) -> Text { frame.text().replace("–\n", "–").words().list().join(" ") }
 
 // Keys that make a leftover of several octaves, in fractions of both commas.
 const ugly_keys = "]".repeat(7) + "+".repeat(500) + "c[[[[[-"
@@ -47,6 +48,16 @@ const ugly_leftover = "Leftover -5885.39¢ (+1/7 S -251 P) goes to G♯–E♭, 
 test "the leftover stays in view, however ugly it gets and wherever the selection is" {
   frame = type_keys(ugly_keys + each("", "k"), each((200, 60), (80, 24), (40, 12), (24, 8))).1
   expect words(frame).contains(ugly_leftover)
+}
+
+// That's 110,000 half commas, which puts some notes over a thousand octaves away.
+test "the leftover is still shown and saved when the frequencies no longer fit in a float" {
+  var app = App.new(), session = ui.Session.new(each((80, 24), (24, 8)))
+  app.tuning.temperament.set_fifth(:a, Commas { pythagorean: 110_000 * 420 })
+  session.send_keys("s")
+  leftover = "Leftover -1290324.03¢ (-55001 P) goes to G♯–E♭, which is 1290324.03¢ narrow."
+  expect words(render(edit session, edit app)).contains(leftover)
+  expect io.read_text("./tuning-sheet-1.txt").contains(leftover)
 }
 
 test "the question about the reference pitch doesn't hide the leftover" {
