@@ -32,10 +32,12 @@ pub fn App.new() -> App {
 
 pub fn App.move_selection(edit self, count: Int) { @selected = @selected.fifths_up(count) }
 
-// Whether the tuning is as it was, apart from the selected fifth and what the absorber makes up.
-// With the absorber selected, it has to be just as it was.
+// Whether the bench is as it was, apart from the selected fifth and what the absorber makes up.
+// With the absorber selected, the tuning has to be just as it was.
 spec fn App.changed_only_selected(self, before: App) -> Bool {
-  @tuning.reference == before.tuning.reference
+  @selected == before.selected
+    and @step == before.step
+    and @tuning.reference == before.tuning.reference
     and @tuning.temperament.differs_only_at(before.selected, before.tuning.temperament)
     and (before.can_set_selected() or @tuning == before.tuning)
 }
