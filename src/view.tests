@@ -116,6 +116,16 @@ test "the list of keys never crowds out the selected fifth, down to a screen of 
   }
 }
 
+test "the selected fifth stays in view when the leftover or a message takes another row" {
+  (keys, size) = each(("-", (24, 8)), ("-s", (24, 9)), ("-kkkk-", (24, 17)))
+  (app, frame) = type_keys(keys, size)
+  expect ui.highlighted_text(frame).contains(app.selected.fifth_name())
+}
+
+test "the question before quitting is whole on a screen of 24 by 8" {
+  expect words(type_keys("-q", (24, 8)).1).contains("or q again to quit.")
+}
+
 test "a screen of any size can be drawn" (columns: u8, rows: u8) {
   _ = type_keys("m", (Int(columns), Int(rows)))
 }
