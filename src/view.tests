@@ -4,8 +4,9 @@ import sim
 import system { FakeDisk }
 import extra/tui { Frame }
 import ./commas { Commas }
-import ./model
+import ./model { Edit }
 import ./notes { Note }
+import ./temperament { Preset }
 
 with Fs, Disk, FileInfo, FileControl = FakeDisk.new()
 
@@ -124,6 +125,63 @@ test "the selected fifth stays in view when the leftover or a message takes anot
 
 test "the question before quitting is whole on a screen of 24 by 8" {
   expect words(type_keys("-q", (24, 8)).1).contains("or q again to quit.")
+}
+
+// Draws the bench at every height from 8 rows up, and checks what gives way to what.
+fn expect_room_for_what_matters(edit app: App, columns: Int) {
+  for rows in 8..=32 {
+    var session = ui.Session.new((columns, rows))
+    frame = render(edit session, edit app)
+    screen = words(frame)
+    expect screen.contains(app.tuning.temperament.leftover_text())
+
+    leftover_end = frame.text().lines().find_where(line => line.ends_with("."))
+      else panic("the leftover has no end")
+    rows_left = rows - leftover_end - 1
+    (opening, ending) = match app.notice {
+      none => ("Step:", "{app.step.amount().cents().to_fixed(2)}¢")
+      some(:unsaved) => ("This isn't saved.", "q again to quit.")
+      some(:done(message) | :refused(message)) => (message.first_bytes(9), message.last_bytes(7))
+    }
+
+    // The status has a row before anything else, and the selected fifth has the next. Only a
+    // question may take that one too, and nothing else may cut the status short.
+    expect screen.contains(opening) or rows_left == 0
+    has_selected = ui.highlighted_text(frame).contains(app.selected.fifth_name())
+    is_whole = screen.cut_text(opening).1 is some(rest) and rest.contains(ending)
+    if app.notice is some(:unsaved) {
+      expect (is_whole or rows_left < 3) and (has_selected or rows_left <= 3)
+    } else {
+      expect has_selected or rows_left <= 1
+      expect is_whole or not ["Fifth", "↑↓", "─"].any(extra => screen.contains(extra))
+    }
+  }
+}
+
+// Up to where the frequencies have hundreds of digits, and beyond.
+type ManyCommas = Int where -60_000 <= it <= 60_000
+type Columns = Int where 24 <= it <= 130
+
+test "whatever the temperament and the message, the selected fifth and the status come first" (
+  preset: Preset,
+  edits: List<Edit>,
+  selected: Note,
+  far: ManyCommas?,
+  columns: Columns,
+) {
+  var app = App { ..App.new(), selected }, session = ui.Session.new((80, 24))
+  app.tuning.temperament = model.edited(preset, edits)
+  if far is some(count) and selected != app.tuning.temperament.absorber {
+    app.tuning.temperament.set_fifth(selected, Commas { pythagorean: count * 840 })
+  }
+
+  // These leave no message, a refusal, a failed save, the question and a sheet's name.
+  for (keys, free_bytes) in [("j", 0), ("ka-", 0), ("s", 0), ("q", 0), ("s", 1_000_000)] {
+    Fs.free_bytes = free_bytes
+    session.send_keys(keys)
+    _ = render(edit session, edit app)
+    for width in [24, columns] { expect_room_for_what_matters(edit app, width) }
+  }
 }
 
 test "a screen of any size can be drawn" (columns: u8, rows: u8) {
