@@ -39,4 +39,5 @@
   doesn't ask.
 - A sheet is for reading. The program doesn't load one.
 - A narrow screen drops the thirds' beat rates, then the commas, then the fifths' beat rates. A
-  short one scrolls, and cuts the list of keys short to keep the selected fifth in view.
+  short one scrolls. To keep the selected fifth in view, it gives up the partials and the list of
+  keys, and then cuts a message down to one row. Only a question may take that fifth's place.

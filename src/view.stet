@@ -10,7 +10,7 @@ import ./sheet_file
 import ./temperament { Temperament }
 import ./tuning { Tuning }
 
-// With fewer rows than this, the screen does without its trimmings.
+// With fewer rows than this, or if they'd take over half, the screen does without its trimmings.
 const roomy_rows = 20
 
 const reference_question = "Reference pitch of A4, in Hz"
@@ -40,19 +40,21 @@ pub fn show(edit app: App) {
 
   // The rest gets only the room that the leftover doesn't need. None of it may be a dialog or an
   // overlay, since those float and could cover the leftover.
-  ui.with_size((_, rows) => {
-    is_roomy = rows >= roomy_rows
+  ui.with_size((columns, rows) => {
+    partials = partials_text(app)
+    trimming_rows = 2 + wrapped_rows(partials, columns)
+    is_roomy = rows >= roomy_rows and trimming_rows <= rows / 2
     if is_roomy { ui.separator() }
     circle_table.show(app)
     if is_roomy {
       ui.separator()
-      ui.text(app.tuning.beat(Pair.for_fifth(app.selected)).explanation())
-      ui.text(app.tuning.beat(Pair.for_third(app.selected)).explanation())
+      ui.text(partials)
     }
 
     if app.typed_reference is none {
-      status_line(app)
-      ui.column(height: :at_most(max_help_rows(rows)), () => key_help())
+      free_rows = if is_roomy { rows - trimming_rows } else { rows }
+      max_help_rows = if is_roomy { rows / 4 } else { rows }
+      status_and_help(app, columns, free_rows, max_help_rows)
     } else if is_roomy {
       ui.panel(reference_question, () => reference_input(edit app))
     } else {
@@ -136,22 +138,37 @@ fn leftover_line(temperament: Temperament) {
   ui.text("{absorber_mark} {temperament.leftover_text()}", style: Style { ..style, bold: true })
 }
 
-fn status_line(app: App) {
-  match app.notice {
-    none => ui.text("Step: {app.step.title()}, {app.step.amount().cents().to_fixed(2)}¢")
-    some(:done(message)) => ui.text(message, style: Style { color: :green })
-    some(:refused(message)) => ui.text(message, style: refusal_style)
-    some(:unsaved) => ui.text(
-      "This isn't saved. Press s to save a sheet, or q again to quit.",
-      style: refusal_style,
-    )
-  }
+fn partials_text(app: App) -> Text {
+  pairs = [Pair.for_fifth(app.selected), Pair.for_third(app.selected)]
+  pairs.map(pair => app.tuning.beat(pair).explanation()).join("\n")
 }
 
-// On a narrow screen the list of keys is long enough to crowd out the table. It has to leave room
-// for the trimmings, or without those, for the titles, the selected fifth and two rows of status.
-fn max_help_rows(rows: Size) -> Size {
-  if rows >= roomy_rows { rows / 4 } else { max(rows - 4, 1) }
+fn wrapped_rows(text: Str, columns: Size) -> Size { tui.wrap([Run { text }], columns).size }
+
+// These share `rows` with the table, which gets whatever they leave.
+fn status_and_help(app: App, columns: Size, rows: Size, max_help_rows: Size) {
+  Run { text, style, .. } = status(app)
+
+  // The status leaves a row for the selected fifth, unless there's only one or it's a question.
+  room = if app.notice is some(:unsaved) { rows } else { max(rows - 1, 1) }
+  status_rows = min(wrapped_rows(text, columns), room)
+  ui.column(height: :at_most(status_rows), () => ui.text(text, style))
+
+  // The list of keys comes last, after the table's titles too.
+  help_rows = (rows - status_rows - 2).clamp(0, max_help_rows)
+  ui.column(height: :at_most(help_rows), () => key_help())
+}
+
+fn status(app: App) -> Run {
+  match app.notice {
+    none => Run { text: "Step: {app.step.title()}, {app.step.amount().cents().to_fixed(2)}¢" }
+    some(:done(message)) => Run { text: message, style: Style { color: :green } }
+    some(:refused(message)) => Run { text: message, style: refusal_style }
+    some(:unsaved) => Run {
+      text: "This isn't saved. Press s to save a sheet, or q again to quit.",
+      style: refusal_style,
+    }
+  }
 }
 
 // The spaces inside a hint don't break, so a key stays on the same line as its meaning.
