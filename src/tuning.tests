@@ -1,3 +1,4 @@
+import ./commas { Commas }
 import ./model { Edit }
 import ./temperament { Preset }
 
@@ -19,6 +20,13 @@ test "a pure interval doesn't beat" {
   expect describe(:pure, 415, Pair.for_fifth(:a)) == "E4–A4 pure 0.00"
   expect describe(:meantone, 415, Pair.for_third(:c)) == "C4–E4 pure 0.00"
   expect describe(:meantone, 415, Pair.for_third(:a)) == "C♯4–A4 pure 0.00"
+}
+
+test "a pure interval doesn't beat after a key has been held down for minutes" {
+  var temperament = Temperament.new(:pure)
+  temperament.set_fifth(:c, Commas { pythagorean: -5000 * 420 })
+  beat = Tuning { temperament, reference: 415 }.beat(Pair.for_fifth(:e_flat))
+  expect beat.width == :pure and beat.rate_text() == "0.00"
 }
 
 test "A4 is at the reference pitch wherever the leftover goes" {
