@@ -51,6 +51,33 @@ test "every pair beats as it does in the plain model" (
   }
 }
 
+// As far as a fifth can go with every frequency still in a float.
+type ManyCommas = Int where -40_000 <= it <= 40_000
+
+// The margin is a share of the rate itself, so a pair that doesn't beat is allowed none.
+test "every rate is right to four figures, however high or low the notes have gone" (
+  preset: Preset,
+  edits: List<Edit>,
+  far_root: Note,
+  count: ManyCommas,
+  reference: Reference,
+) {
+  var temperament = model.edited(preset, edits)
+  if far_root != temperament.absorber {
+    temperament.set_fifth(far_root, Commas { pythagorean: count * 840 })
+  }
+
+  hertz = model.frequencies(temperament, F64(reference))
+  for root in Note.all {
+    for pair in [Pair.for_fifth(root), Pair.for_third(root)] {
+      beat = Tuning { temperament, reference }.beat(pair)
+      heard = model.listen(hertz, pair.name())
+      rate = if heard.width == "pure" { 0.0 } else { heard.rate }
+      expect beat.width.name == heard.width and (beat.rate() - rate).abs() <= 1e-4 * rate
+    }
+  }
+}
+
 test read_reference {
   "415"      => 415
   " 415.305" => 415.305
