@@ -7,9 +7,10 @@
   divides the Pythagorean comma, and meantone the syntonic. The tuner can step by either.
 - **What happens to a fifth that stops absorbing the leftover?** It goes back to its own setting,
   so moving meantone's wolf leaves an ordinary quarter-comma fifth behind.
-- **Should tempering have a limit?** It has none. After some 100,000 half commas one way, a note is
-  a thousand octaves off and its frequency no longer fits in a float. Its rates then read "Infinity"
-  or "NaN", against rule 4, though the leftover, the cents and "wide" or "narrow" are still right.
+- **Should tempering have a limit?** It has none. After some 3,000 half commas one way, a note is
+  thirty octaves off, and a tempered pair's rate has more digits than a float gets right. After some
+  100,000 its frequency no longer fits in a float at all. Such rates then read "Infinity" or "NaN",
+  against rule 4, though the leftover, the cents and "wide" or "narrow" are still right.
 
 ## Rules that must always hold
 1. The circle always closes: my twelve fifths make exactly seven octaves.

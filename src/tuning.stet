@@ -47,8 +47,10 @@ pub fn Tuning.beat(self, pair: Pair) -> Beat {
   }
 }
 
-// Beats a second.
-pub fn Beat.rate(self) -> F64 { (@high_partial - @low_partial).abs() }
+// Beats a second. A pure pair's partials coincide exactly, even where their floats round apart.
+pub fn Beat.rate(self) -> F64 {
+  if @width == :pure { 0.0 } else { (@high_partial - @low_partial).abs() }
+}
 
 pub fn Beat.rate_text(self) -> Text { @rate().to_fixed(2) }
 
