@@ -98,6 +98,10 @@ fn press(edit app: App, key: Key) {
 }
 
 fn save_sheet(edit app: App) {
+  // What's saved is the sheet for the tuning on the bench, and saving leaves that as it is.
+  claim before sheet_file.save(written) { written == sheet.text(old app.tuning) }
+  claim app.tuning == old app.tuning
+
   // The tuner is told that it's saved only if it is. If not, that's said, and it stays unsaved.
   claim if sheet_file.save returned _ {
     app.notice is some(:done(_)) and app.saved == app.tuning.temperament
