@@ -169,6 +169,8 @@ test "whatever the temperament and the message, the selected fifth and the statu
   far: ManyCommas?,
   columns: Columns,
 ) {
+  set_time_limit(120s)  // Each input draws 250 screens.
+
   var app = App { ..App.new(), selected }, session = ui.Session.new((80, 24))
   app.tuning.temperament = model.edited(preset, edits)
   if far is some(count) and selected != app.tuning.temperament.absorber {
