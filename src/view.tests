@@ -233,6 +233,16 @@ test "the absorber can't be set, and the screen says why until the next key" {
   expect not screen_after(keys + "j").contains("absorbs the leftover.")
 }
 
+// These make the step half a comma.
+const halves = "]".repeat(7)
+
+test "a key that's held down stops at 5 commas, where the rate is still right" {
+  set_time_limit(120s)  // Each key draws a screen.
+
+  screen = words(type_keys(halves + "-".repeat(5000)).1)
+  expect screen.contains("C–G -5 P -117.30 C4–G4 5th narrow 51.72 │")
+}
+
 test "a starting point replaces the whole temperament" {
   expect type_keys("-jap").0.tuning.temperament == Temperament.new(:pure)
   expect type_keys("-jae").0.tuning.temperament == Temperament.new(:equal)
@@ -288,6 +298,13 @@ test "a reference that isn't a pitch is refused, and its keys do nothing else" {
   keys = "r" + each("", "0", "-440", "meq") + "\r"
   expect screen_after(keys).contains("Type a number above 0")
   expect type_keys(keys + escape).0 == App.new()
+}
+
+test "a reference outside 100 to 1000 Hz is left to be corrected, and the range is given" {
+  typed = each("99.999", "1000.001", "44", "4150", "9000000000000000")
+  (app, frame) = type_keys("er{typed}\r")
+  expect app.tuning == type_keys("e").0.tuning and app.typed_reference == Text(typed)
+  expect frame.text().contains("A4 = 415 Hz") and frame.text().contains("100 to 1000 Hz")
 }
 
 test "the reference can be set or left on a screen that has no room to ask for it" {
