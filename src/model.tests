@@ -25,6 +25,21 @@ pub fn edited(preset: Preset, edits: [Edit]) -> Temperament {
   temperament
 }
 
+// Any temperament that the tuner is allowed: up to five of each comma on every fifth.
+type AllowedParts = Int where -4200 <= it <= 4200
+pub data Extreme { settings: [(AllowedParts, AllowedParts); 12], absorber: Note }
+
+pub fn Extreme.temperament(self) -> Temperament {
+  var temperament = Temperament.new(:pure)
+  for at, (pythagorean, syntonic) in @settings {
+    temperament.set_absorber(Note.all[at].fifths_up(1))
+    temperament.set_fifth(Note.all[at], Commas { pythagorean, syntonic })
+  }
+
+  temperament.set_absorber(@absorber)
+  temperament
+}
+
 fn key_number(name: Str) -> Int { keyboard.find(name) else panic("{name} isn't a key") }
 
 // The frequency of each key from "C4" to "B4". The absorber's own size is never asked for: it's

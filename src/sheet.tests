@@ -1,5 +1,8 @@
-import ./model { Edit, number }
+import ./commas { Commas }
+import ./exact_model
+import ./model { Edit, Extreme, number }
 import ./temperament { Preset, Temperament }
+import ./tuning { Reference }
 
 // The cells of each row of the table whose first title is `title`.
 fn table_rows(sheet: Str, title: Str) -> List<List<Text>> {
@@ -40,6 +43,33 @@ test "every line of a sheet is true of the notes that it names" (
   for cells in table_rows(sheet, "Note") {
     expect (number(cells[1]) - hertz[cells[0]]).abs() <= 0.005001
   }
+}
+
+// Compares all 24 pairs with the exact model, on the sheet and as the screen gives them.
+fn expect_right_digits(tuning: Tuning) {
+  sheet = text(tuning)
+  rows = table_rows(sheet, "From pure") + table_rows(sheet, "Third")
+  for root in Note.all {
+    for pair in [Pair.for_fifth(root), Pair.for_third(root)] {
+      (a_second, a_minute) = exact_model.rate_texts(tuning, pair)
+      cells = rows.first_where(row => row[1] == pair.name()) else panic("no {pair.name()}")
+      expect cells[4] == a_second and cells[5] == a_minute
+      expect tuning.beat(pair).rate_text() == a_second
+    }
+  }
+}
+
+type ManyCommas = Int where -5000 <= it <= 5000
+
+test "whatever setting and reference are taken, every rate is right to the digits shown" (
+  extreme: Extreme,
+  far: (Note, ManyCommas, ManyCommas),
+  reference: Reference,
+) {
+  var temperament = extreme.temperament()
+  amount = Commas { pythagorean: far.1 * 840, syntonic: far.2 * 840 }
+  temperament.set_fifth(far.0, amount) catch _ {}  // If it's refused, there's nothing to get wrong.
+  expect_right_digits(Tuning { temperament, reference })
 }
 
 test "each third is named beside its own two notes" {

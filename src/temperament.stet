@@ -13,6 +13,13 @@ pub table Preset | title: Str               | setting: Commas {
 }
 
 pub type Temperament { settings: [Commas; 12], pub readonly absorber: Note }
+  // No fifth's own setting is ever past the limit.
+  claim every setting in @settings { is_allowed(setting) }
+
+// At most 5 of each comma, either way. The claims have their own copy of the limit.
+pub spec fn is_allowed(setting: Commas) -> Bool {
+  -5 * 840 <= setting.pythagorean <= 5 * 840 and -5 * 840 <= setting.syntonic <= 5 * 840
+}
 
 pub data IsAbsorber {}
 

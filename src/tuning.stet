@@ -12,6 +12,9 @@ pub type Reference = Hertz where it > 0
 
 pub fn read_reference(text: Str) -> Reference? { Reference.of(try Hertz.read(text.trim())) }
 
+// Whatever code sets the reference, it can't be outside the owner's range.
+pub proof fn the_reference_is_in_range(tuning: Tuning) { claim 100 <= tuning.reference <= 1000 }
+
 pub data Tuning { temperament: Temperament, reference: Reference }
 
 // What a tuner hears in a pair. The partials are the two that nearly coincide, in Hz.
