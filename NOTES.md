@@ -7,34 +7,34 @@
   divides the Pythagorean comma, and meantone the syntonic. The tuner can step by either.
 - **What happens to a fifth that stops absorbing the leftover?** It goes back to its own setting,
   so moving meantone's wolf leaves an ordinary quarter-comma fifth behind.
-- **Should tempering have a limit?** It has none. After some 3,000 half commas one way, a note is
-  thirty octaves off, and a tempered pair's rate has more digits than a float gets right. After some
-  100,000 its frequency no longer fits in a float at all. Such rates then read "Infinity" or "NaN",
-  against rule 4, though the leftover, the cents and "wide" or "narrow" are still right.
 
 ## Rules that must always hold
 1. The circle always closes: my twelve fifths make exactly seven octaves.
 2. I can always see the leftover, and which fifth has it, however ugly it gets.
 3. Changing a fifth changes only that fifth and the one that absorbs the leftover.
 4. Every beat rate is the difference between the coinciding partials of the two notes named, at
-   my reference pitch, and both notes are in the middle octave.
+   my reference pitch, and both notes are in the middle octave. It's right to the digits shown, on
+   the screen and on a sheet.
 5. "Wide" and "narrow" are true of the two notes named. A narrow fifth that's turned into a fourth
    is a wide fourth, with the fourth's own rate.
 6. Saving a sheet never destroys a file, and I'm told if it wasn't saved.
+7. No keys take a fifth's own setting or the reference pitch past its limit, and a refused key
+   leaves the tuning as it was.
 
 ## Other rules
 - The bench opens on pure fifths. Each starting point puts the leftover on G♯–E♭, and leaves the
   reference pitch and the step as they are.
 - The absorber can't be narrowed, widened or made pure, since its size follows from the other
   eleven. The screen says so.
-- Nothing limits how far a fifth may be tempered.
+- A step that would take a fifth's own setting past its limit is refused whole, and leaves nothing
+  new to undo. The refusal gives the limit.
 - A key keeps its usual name wherever the wolf is, so the third on B is written B–E♭.
 - A third that would leave the middle octave is played as a minor sixth, by its partials 8 and 5.
 - Strings are taken to be harmonic: the nth partial is n times the fundamental.
 - Only an exactly pure pair is called pure. One that's off by too little to show still says which
   way.
-- The reference pitch is any number above 0 with up to three decimals. It's asked for at the foot of
-  the screen, in place of the list of keys.
+- The reference pitch is asked for at the foot of the screen, in place of the list of keys. Anything
+  but a pitch in range is left there to be corrected, with a refusal that gives the range.
 - The sheet tunes outward from A4 both ways, and the absorber's pair is only a check.
 - `q` asks once if the temperament is neither a starting point nor the one last saved. Ctrl-C
   doesn't ask.

@@ -2,7 +2,7 @@
 import ./commas { Commas }
 import ./notes { Note }
 import ./step { Step }
-import ./temperament { Preset, Temperament }
+import ./temperament { Preset, Temperament, is_allowed, max_commas }
 import ./tuning { Reference, Tuning, read_reference }
 
 // The usual pitch for baroque music.
@@ -44,22 +44,30 @@ spec fn App.changed_only_selected(self, before: App) -> Bool {
 
 spec fn App.can_set_selected(self) -> Bool { @selected != @tuning.temperament.absorber }
 
+// Whether the selected fifth has moved by one step, up if `sign` is 1 and down if it's -1. If
+// that's past the limit, or the fifth is the absorber, the tuning has to be as it was, with nothing
+// new to undo.
+spec fn App.stepped_or_refused(self, before: App, sign: Int) -> Bool {
+  (was, step) = (before.tuning.temperament.fifth(before.selected), before.step.amount())
+  (pythagorean, syntonic) =
+    (was.pythagorean + sign * step.pythagorean, was.syntonic + sign * step.syntonic)
+  if before.can_set_selected() and is_allowed(pythagorean) and is_allowed(syntonic) {
+    @tuning.temperament.fifth(@selected) == Commas { pythagorean, syntonic }
+  } else {
+    @tuning == before.tuning and @history == before.history
+  }
+}
+
 pub fn App.narrow(edit self) {
   claim @changed_only_selected(old self)
-  claim if @can_set_selected() {
-    @tuning.temperament.fifth(@selected).height()
-      == (old @tuning).temperament.fifth(@selected).height() - @step.amount().height()
-  }
+  claim @stepped_or_refused(old self, -1)
 
   @set_fifth(@tuning.temperament.fifth(@selected).minus(@step.amount()))
 }
 
 pub fn App.widen(edit self) {
   claim @changed_only_selected(old self)
-  claim if @can_set_selected() {
-    @tuning.temperament.fifth(@selected).height()
-      == (old @tuning).temperament.fifth(@selected).height() + @step.amount().height()
-  }
+  claim @stepped_or_refused(old self, 1)
 
   @set_fifth(@tuning.temperament.fifth(@selected).plus(@step.amount()))
 }
@@ -73,9 +81,14 @@ pub fn App.make_pure(edit self) {
 
 fn App.set_fifth(edit self, amount: Commas) {
   var changed = copy @tuning
-  changed.temperament.set_fifth(@selected, amount) catch _ {
+  changed.temperament.set_fifth(@selected, amount) catch reason {
     name = @selected.fifth_name()
-    @notice = :refused("{name} absorbs the leftover. To set it, first press a on another fifth.")
+    @notice = :refused(match reason {
+      :is_absorber => "{name} absorbs the leftover. To set it, first press a on another fifth."
+      :past_limit =>
+        "The limit is {max_commas} commas of each kind, either way. That would pass it."
+    })
+
     return
   }
 
@@ -97,11 +110,11 @@ pub fn App.start_from(edit self, preset: Preset) {
   @notice = :done("Started from {preset.title}.")
 }
 
-// Text that isn't a pitch is left as it is, to be corrected.
+// Text that isn't a pitch in range is left as it is, to be corrected.
 pub fn App.enter_reference(edit self) {
   typed = @typed_reference else return
   reference = read_reference(typed) else {
-    @notice = :refused("Type a number above 0, with up to 3 decimals.")
+    @notice = :refused("Type 100 to 1000 Hz, with up to 3 decimals.")
     return
   }
 

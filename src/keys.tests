@@ -78,6 +78,7 @@ fn Bench.press(edit self, press: Press) {
     }
   }
 
+  if work.settings.any(setting => setting.p.abs() > 4200 or setting.s.abs() > 4200) { return }
   if work != @work { @earlier.push(replace(edit @work, work)) }
 }
 
@@ -131,4 +132,11 @@ test "every size of step narrows by its own fraction of either comma" {
   var presses: List<Press> = [:finer, each(:finer, :comma)]
   for _ in 0..9 { presses.extend([:narrow, :coarser]) }
   expect_same_as_plain_bench(presses)
+}
+
+// Generated keys alone would seldom get so far.
+test "it's the same from a fifth that's at a limit" (presses: Presses, is_wide: Bool) {
+  step: Press = if is_wide { :widen } else { :narrow }
+  to_limit = List.filled(7, Press.coarser) + List.filled(11, step)
+  expect_same_as_plain_bench(to_limit + presses)
 }

@@ -14,14 +14,18 @@ pub table Preset | title: Str               | setting: Commas {
 
 pub type Temperament { settings: [Commas; 12], pub readonly absorber: Note }
   // No fifth's own setting is ever past the limit.
-  claim every setting in @settings { is_allowed(setting) }
+  claim every setting in @settings {
+    is_allowed(setting.pythagorean) and is_allowed(setting.syntonic)
+  }
 
-// At most 5 of each comma, either way. The claims have their own copy of the limit.
-pub spec fn is_allowed(setting: Commas) -> Bool {
-  -5 * 840 <= setting.pythagorean <= 5 * 840 and -5 * 840 <= setting.syntonic <= 5 * 840
-}
+// Whether so many parts are at most 5 commas, either way. The claims have their own copy of the
+// limit.
+pub spec fn is_allowed(parts: Int) -> Bool { -5 * 840 <= parts <= 5 * 840 }
 
-pub data IsAbsorber {}
+// How many of each comma a fifth's own setting may hold, either way. The leftover has no limit.
+pub const max_commas = 5
+
+pub type CantSet = is_absorber | past_limit
 
 // The leftover starts on G♯–E♭, where the wolf usually lives.
 pub fn Temperament.new(preset: Preset) -> Temperament {
@@ -70,14 +74,17 @@ pub spec fn Temperament.differs_only_at(self, root: Note, before: Temperament) -
 // Sets how far the fifth on `root` is from pure. The absorber's size follows from the other eleven,
 // so it can't be set.
 pub fn Temperament.set_fifth(edit self, root: Note, amount: Commas) {
-  claim fails == (root == old @absorber)
+  claim succeeds
+    == (root != old @absorber and is_allowed(amount.pythagorean) and is_allowed(amount.syntonic))
   claim if fails { self == old self } else { @settings[Int(root)] == amount }
   claim @absorber == old @absorber
   claim every other: Note {
     if other != root { @settings[Int(other)] == (old @settings)[Int(other)] }
   }
 
-  if root == @absorber { fail IsAbsorber {} }
+  if root == @absorber { fail CantSet.is_absorber }
+  parts = max(amount.pythagorean.abs(), amount.syntonic.abs())
+  if parts > max_commas * parts_per_comma { fail CantSet.past_limit }
   @settings[Int(root)] = amount
 }
 
@@ -101,6 +108,9 @@ pub fn Temperament.third(self, root: Note) -> Commas {
 // How far `note` is above its equal-tempered pitch. A is the reference, so it never moves.
 pub fn Temperament.offset(self, note: Note) -> Commas {
   claim if note == :a { result == Commas {} }
+
+  // The limit on settings keeps every note within a few octaves.
+  claim -200 * 840 <= result.pythagorean <= 200 * 840 by { cases note }
 
   @offset_from_c(note).minus(@offset_from_c(:a))
 }

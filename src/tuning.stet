@@ -1,5 +1,5 @@
 // A temperament at a reference pitch: the frequencies of its notes, and the beats between them.
-import ./commas { Width }
+import ./commas { Commas, Width }
 import ./heights { harmonic, pitch }
 import ./notes { Note }
 import ./pair { Pair }
@@ -8,7 +8,7 @@ import ./temperament { Temperament }
 pub type Hertz = Decimal(3)
 
 // The frequency of A4.
-pub type Reference = Hertz where it > 0
+pub type Reference = Hertz where 100 <= it <= 1000
 
 pub fn read_reference(text: Str) -> Reference? { Reference.of(try Hertz.read(text.trim())) }
 
@@ -38,6 +38,7 @@ pub fn Tuning.beat(self, pair: Pair) -> Beat {
   claim result.pair == pair
   claim (result.width == :wide) == (high > low)
   claim (result.width == :narrow) == (high < low)
+  claim (result.width == :pure) == (pair.error(@temperament) == Commas {})
 
   (low_number, high_number) = pair.interval.partials
   Beat {

@@ -1,5 +1,5 @@
 import ./commas { Commas }
-import ./model { Edit }
+import ./model { Edit, Extreme }
 import ./temperament { Preset }
 
 fn describe(preset: Preset, reference: Reference, pair: Pair) -> Text {
@@ -22,11 +22,11 @@ test "a pure interval doesn't beat" {
   expect describe(:meantone, 415, Pair.for_third(:a)) == "C♯4–A4 pure 0.00"
 }
 
-test "a pure interval doesn't beat after a key has been held down for minutes" {
+test "a pure interval doesn't beat beside a fifth that's at its limits" {
   var temperament = Temperament.new(:pure)
-  temperament.set_fifth(:c, Commas { pythagorean: -5000 * 420 })
+  temperament.set_fifth(:c, Commas { pythagorean: -4200, syntonic: -4200 })
   beat = Tuning { temperament, reference: 415 }.beat(Pair.for_fifth(:e_flat))
-  expect beat.width == :pure and beat.rate_text() == "0.00"
+  expect beat.width == :pure and beat.rate() == 0.0 and beat.rate_text() == "0.00"
 }
 
 test "A4 is at the reference pitch wherever the leftover goes" {
@@ -51,22 +51,12 @@ test "every pair beats as it does in the plain model" (
   }
 }
 
-// As far as a fifth can go with every frequency still in a float.
-type ManyCommas = Int where -40_000 <= it <= 40_000
-
 // The margin is a share of the rate itself, so a pair that doesn't beat is allowed none.
 test "every rate is right to four figures, however high or low the notes have gone" (
-  preset: Preset,
-  edits: List<Edit>,
-  far_root: Note,
-  count: ManyCommas,
+  extreme: Extreme,
   reference: Reference,
 ) {
-  var temperament = model.edited(preset, edits)
-  if far_root != temperament.absorber {
-    temperament.set_fifth(far_root, Commas { pythagorean: count * 840 })
-  }
-
+  temperament = extreme.temperament()
   hertz = model.frequencies(temperament, F64(reference))
   for root in Note.all {
     for pair in [Pair.for_fifth(root), Pair.for_third(root)] {
@@ -81,6 +71,11 @@ test "every rate is right to four figures, however high or low the notes have go
 test read_reference {
   "415"      => 415
   " 415.305" => 415.305
+  "100"      => 100
+  "1000"     => 1000
+  "99.999"   => none
+  "1000.001" => none
+  "415.3051" => none
   "0"        => none
   "-440"     => none
   ""         => none

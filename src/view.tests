@@ -3,8 +3,7 @@ import io
 import sim
 import system { FakeDisk }
 import extra/tui { Frame }
-import ./commas { Commas }
-import ./model { Edit }
+import ./model { Edit, Extreme }
 import ./notes { Note }
 import ./temperament { Preset }
 
@@ -42,34 +41,40 @@ test "the screen shows the leftover and the fifth that has it" {
 // The screen's words, however they're wrapped or padded. A line may also break after a dash.
 fn words(frame: Frame) -> Text { frame.text().replace("–\n", "–").words().list().join(" ") }
 
-// Keys that make a leftover of several octaves, in fractions of both commas.
-const ugly_keys = "]".repeat(7) + "+".repeat(500) + "c[[[[[-"
-const ugly_leftover = "Leftover -5885.39¢ (+1/7 S -251 P) goes to G♯–E♭, which is 5885.39¢ narrow."
+// These make the step half a comma.
+const halves = "]".repeat(7)
+
+// Keys that make a leftover of two octaves, in long fractions of both commas. They take every fifth
+// to both limits, and then bring C–G back a little.
+const ugly_keys =
+  halves + ("+".repeat(10) + "c" + "+".repeat(10) + "cj").repeat(12) + "[[[-c-[[-c-[-c-"
+
+const ugly_leftover =
+  "Leftover -2475.57¢ (-15269/280 S -15549/280 P) goes to G♯–E♭, which is 2475.57¢ narrow."
 
 test "the leftover stays in view, however ugly it gets and wherever the selection is" {
   frame = type_keys(ugly_keys + each("", "k"), each((200, 60), (80, 24), (40, 12), (24, 8))).1
   expect words(frame).contains(ugly_leftover)
 }
 
-// That's 110,000 half commas, which puts some notes over a thousand octaves away.
-test "the leftover is still shown and saved when the frequencies no longer fit in a float" {
-  var app = App.new(), session = ui.Session.new(each((80, 24), (24, 8)))
-  app.tuning.temperament.set_fifth(:a, Commas { pythagorean: 110_000 * 420 })
-  session.send_keys("s")
-  leftover = "Leftover -1290324.03¢ (-55001 P) goes to G♯–E♭, which is 1290324.03¢ narrow."
-  expect words(render(edit session, edit app)).contains(leftover)
+test "the leftover has no limit, and is still shown and saved with every fifth at its own" {
+  keys = halves + ("-".repeat(10) + "j").repeat(12)
+  leftover = "Leftover +1266.84¢ (+54 P) goes to G♯–E♭, which is 1266.84¢ wide."
+  expect words(type_keys(keys + "s", each((80, 24), (24, 8))).1).contains(leftover)
   expect io.read_text("./tuning-sheet-1.txt").contains(leftover)
+  expect fifths_after(keys).count("-5 P") == 11
+  expect words(type_keys(keys).1).contains("E♭4–G♯4 4th narrow 908.49 │")
 }
 
 test "the question about the reference pitch doesn't hide the leftover" {
   screen = words(type_keys("mr0\r", each((40, 8), (24, 8), (80, 24))).1)
   expect screen.contains("Leftover +41.06¢ (+3 S -1 P) goes to G♯–E♭, which is 35.68¢ wide.")
-  expect screen.contains("Reference pitch") and screen.contains("Type a number above 0")
+  expect screen.contains("Reference pitch") and screen.contains("Type 100 to 1000 Hz")
 }
 
 test "no question or message hides the leftover, down to a screen of 24 by 8" {
   var app = type_keys(ugly_keys).0, session = ui.Session.new((80, 24))
-  session.send_keys(each("", "r", "r0\r", "r" + "9".repeat(200) + "\r", "s", "q", "kkkk-"))
+  session.send_keys(each("", "r", "r0\r", "r" + "9".repeat(200) + "\r", "s", "q", "kkkk-", "j+"))
   for columns in [24, 25, 40, 79, 80, 200] {
     for rows in 8..=25 {
       session.resize((columns, rows))
@@ -158,24 +163,19 @@ fn expect_room_for_what_matters(edit app: App, columns: Int) {
   }
 }
 
-// Up to where the frequencies have hundreds of digits, and beyond.
-type ManyCommas = Int where -60_000 <= it <= 60_000
 type Columns = Int where 24 <= it <= 130
 
 test "whatever the temperament and the message, the selected fifth and the status come first" (
   preset: Preset,
   edits: List<Edit>,
   selected: Note,
-  far: ManyCommas?,
+  far: Extreme?,
   columns: Columns,
 ) {
   set_time_limit(120s)  // Each input draws 250 screens.
 
   var app = App { ..App.new(), selected }, session = ui.Session.new((80, 24))
-  app.tuning.temperament = model.edited(preset, edits)
-  if far is some(count) and selected != app.tuning.temperament.absorber {
-    app.tuning.temperament.set_fifth(selected, Commas { pythagorean: count * 840 })
-  }
+  app.tuning.temperament = far?.temperament() else model.edited(preset, edits)
 
   // These leave no message, a refusal, a failed save, the question and a sheet's name.
   for (keys, free_bytes) in [("j", 0), ("ka-", 0), ("s", 0), ("q", 0), ("s", 1_000_000)] {
@@ -233,14 +233,58 @@ test "the absorber can't be set, and the screen says why until the next key" {
   expect not screen_after(keys + "j").contains("absorbs the leftover.")
 }
 
-// These make the step half a comma.
-const halves = "]".repeat(7)
-
 test "a key that's held down stops at 5 commas, where the rate is still right" {
   set_time_limit(120s)  // Each key draws a screen.
 
   screen = words(type_keys(halves + "-".repeat(5000)).1)
   expect screen.contains("C–G -5 P -117.30 C4–G4 5th narrow 51.72 │")
+}
+
+const limit_refusal = "The limit is 5 commas of each kind, either way."
+
+// Presses `step` after `keys`, and expects the limit to refuse it and nothing else to change.
+fn expect_stopped_by_limit(keys: Str, step: Str) {
+  (app, frame) = type_keys(keys + step)
+  expect App { ..app, notice: none } == type_keys(keys).0
+  expect frame.text().contains(limit_refusal) and not screen_after(keys).contains(limit_refusal)
+}
+
+test "a fifth can be narrowed by exactly 5 commas, and the step past that isn't one to undo" {
+  keys = halves + "-".repeat(10)
+  screen = words(type_keys(keys).1)
+  expect screen.contains("C–G -5 P -117.30 C4–G4 5th narrow 51.72 │")
+  expect screen.contains("Leftover +93.84¢ (+4 P)")
+  expect_stopped_by_limit(keys, "-")
+  expect words(type_keys(keys + "-u").1).contains("C–G -9/2 P -105.57 C4–G4 5th narrow 46.39 │")
+}
+
+test "a fifth can be widened by exactly 5 commas" {
+  keys = halves + "+".repeat(10)
+  expect words(type_keys(keys).1).contains("C–G +5 P +117.30 C4–G4 5th wide 48.33 │")
+  expect_stopped_by_limit(keys, "+")
+}
+
+test "a step that would pass the limit is refused whole, and a finer one still fits" {
+  keys = halves + "-".repeat(9) + "[-"
+  expect words(type_keys(keys).1).contains("C–G -29/6 P -113.39 C4–G4 5th narrow 49.94 │")
+  expect_stopped_by_limit(keys, "-")
+  expect fifths_after(keys + "-[[[-").starts_with("-5 P,")
+}
+
+test "each comma has a limit of its own" {
+  keys = halves + "-".repeat(10) + "c" + "-".repeat(10)
+  expect words(type_keys(keys).1).contains("C–G -5 S -5 P -224.83 C4–G4 5th narrow 102.31 │")
+  expect_stopped_by_limit(keys, "-")
+}
+
+test "a step back from the limit, and 0, still work" {
+  keys = halves + "-".repeat(11)
+  expect fifths_after(keys + "+").starts_with("-9/2 P,")
+  expect fifths_after(keys + "0") == fifths_after("")
+}
+
+test "an absorber that's past the limit is refused for being the absorber" {
+  expect screen_after(ugly_keys + "kkkk" + each("-", "+", "0")).contains("absorbs the leftover.")
 }
 
 test "a starting point replaces the whole temperament" {
@@ -296,8 +340,13 @@ test "the reference pitch is typed in, and outlasts a new starting point" {
 
 test "a reference that isn't a pitch is refused, and its keys do nothing else" {
   keys = "r" + each("", "0", "-440", "meq") + "\r"
-  expect screen_after(keys).contains("Type a number above 0")
+  expect screen_after(keys).contains("Type 100 to 1000 Hz")
   expect type_keys(keys + escape).0 == App.new()
+}
+
+test "the reference can be at either end of its range" {
+  expect words(type_keys("er100\r").1).contains("C4–G4 5th narrow 0.20 │")
+  expect words(type_keys("er1000\r").1).contains("C4–G4 5th narrow 2.01 │")
 }
 
 test "a reference outside 100 to 1000 Hz is left to be corrected, and the range is given" {
@@ -326,7 +375,7 @@ test "a reference that's half typed outlasts a change of size" {
 
 test "a refused reference can be corrected" {
   screen = screen_after("r44o\r\x7f0\r")
-  expect screen.contains("A4 = 440 Hz") and not screen.contains("Type a number")
+  expect screen.contains("A4 = 440 Hz") and not screen.contains("Type 100")
 }
 
 test "s saves the sheet for what's on the screen, once, and names the file" {

@@ -39,17 +39,21 @@ fn main() {
     panic("it's the wrong sheet")
   }
 
-  // Holds a key down for a minute's worth of half commas, which is some twenty octaves.
-  terminal.add("]]]]]]]".bytes)
-  for presses in 1..=2000 {
-    terminal.add("+".bytes)
-    wait_for(
-      terminal,
-      edit screen,
-      if presses % 2 == 0 { "(+3 S -{presses / 2 + 1} P)" } else { "(+3 S -{presses + 2}/2 P)" },
-    )
+  // Holds a key down on each fifth, far past its limit of each comma, and at the highest pitch.
+  terminal.add("r1000\r]]]]]]]".bytes)
+  for fifth in 0..12 {
+    for _ in 0..2 {
+      terminal.add("+".repeat(100).bytes)
+      wait_for(terminal, edit screen, if fifth == 8 { "absorbs the" } else { "The limit is 5" })
+      terminal.add("c".bytes)
+      wait_for(terminal, edit screen, "Step: 1/2")
+    }
+
+    terminal.add("j".bytes)
   }
 
+  // Eleven fifths have gone from meantone's -1/4 S to +19/4 S, and to +5 P.
+  wait_for(terminal, edit screen, "(-52 S -56 P)")
   terminal.add("s".bytes)
   wait_for(terminal, edit screen, "Saved the sheet as tuning-sheet-2.txt.")
   terminal.add("q".bytes)
