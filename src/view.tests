@@ -327,6 +327,17 @@ test "the partials under the table are those of the selected fifth and its third
   }
 }
 
+// By an outside calculation, these two rates are 111.32499999999976… and 187.08499999999999799….
+test "a rate that's a hair under halfway between two figures is rounded down" {
+  keys = "+".repeat(21) + "c" + "+".repeat(55) + "r808.168\rs"
+  screen = words(type_keys(keys).1)
+  expect screen.contains("C4–G4 5th wide 111.32 │") and screen.contains("wide, 111.32/s")
+  sheet = io.read_text("./tuning-sheet-1.txt").words().list().join(" ")
+  expect sheet.contains("C4–G4 fifth wide 111.32 6679 ")
+
+  expect screen_after("+".repeat(49) + "c]-r973.5\r").contains("major third, wide, 187.08/s")
+}
+
 test "a wide screen has the thirds' beat rates too" {
   screen = words(type_keys("er440\r", (130, 40)).1)
   expect screen.contains("C–E +13.69 C4–E4 3rd wide 10.38")
