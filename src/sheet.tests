@@ -2,7 +2,7 @@ import ./commas { Commas }
 import ./exact_model
 import ./model { Edit, Extreme, number }
 import ./temperament { Preset, Temperament }
-import ./tuning { Reference }
+import ./tuning { Hertz, Reference }
 
 // The cells of each row of the table whose first title is `title`.
 fn table_rows(sheet: Str, title: Str) -> List<List<Text>> {
@@ -70,6 +70,41 @@ test "whatever setting and reference are taken, every rate is right to the digit
   amount = Commas { pythagorean: far.1 * 840, syntonic: far.2 * 840 }
   temperament.set_fifth(far.0, amount) catch _ {}  // If it's refused, there's nothing to get wrong.
   expect_right_digits(Tuning { temperament, reference })
+}
+
+// The reference at which `pair` comes nearest to a count and a half in so many seconds.
+fn hardest_reference(temperament: Temperament, pair: Pair, seconds: F64) -> Reference {
+  per_unit = model.listen(model.frequencies(temperament, 0.001), pair.name()).rate * seconds
+  var best = 100_000, best_gap = 1.0
+  for units in 100_000..=1_000_000 {
+    gap = ((per_unit * F64(units)).floor_mod(1.0) - 0.5).abs()
+    if gap < best_gap { (best, best_gap) = (units, gap) }
+  }
+
+  Reference.of(Hertz.units(best)) else panic("it's in range")
+}
+
+test "a rate is right even at the reference that makes it hardest to round" (
+  extreme: Extreme,
+  root: Note,
+  is_third: Bool,
+  is_minute: Bool,
+) {
+  temperament = extreme.temperament()
+  pair = if is_third { Pair.for_third(root) } else { Pair.for_fifth(root) }
+  reference = hardest_reference(temperament, pair, if is_minute { 60.0 } else { 100.0 })
+  expect_right_digits(Tuning { temperament, reference })
+}
+
+type FewCommas = Int where -1 <= it <= 1
+
+// Whole commas make exact fractions, so many of these rates are exactly halfway.
+test "a rate that's exactly halfway is rounded up" (commas: [FewCommas; 12], reference: Reference) {
+  edits: List<Edit> = Note.all.map(root => :set(root, 0, commas[Int(root)] * 840))
+  temperament = model.edited(:pure, edits)
+  for hertz in [reference, 392, 415, 440, 442] {
+    expect_right_digits(Tuning { temperament, reference: hertz })
+  }
 }
 
 test "each third is named beside its own two notes" {
