@@ -31,6 +31,7 @@
 - A key keeps its usual name wherever the wolf is, so the third on B is written B–E♭.
 - A third that would leave the middle octave is played as a minor sixth, by its partials 8 and 5.
 - Strings are taken to be harmonic: the nth partial is n times the fundamental.
+- A beat rate that's exactly halfway between two figures is rounded up.
 - Only an exactly pure pair is called pure. One that's off by too little to show still says which
   way.
 - The reference pitch is asked for at the foot of the screen, in place of the list of keys. Anything

@@ -37,7 +37,7 @@ fn beat_cells(beat: Beat) -> List<Text> {
     beat.pair.interval.title,
     beat.width.name,
     beat.rate_text(),
-    (beat.rate() * 60.0).to_fixed(0),
+    "{beat.count(60)}",
     "{beat.low_partial.to_fixed(0)} Hz ({low_number}:{high_number})",
   ]
 }

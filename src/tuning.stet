@@ -3,6 +3,7 @@ import ./commas { Commas, Width }
 import ./heights { harmonic, pitch }
 import ./notes { Note }
 import ./pair { Pair }
+import ./precise
 import ./temperament { Temperament }
 
 pub type Hertz = Decimal(3)
@@ -18,7 +19,7 @@ pub proof fn the_reference_is_in_range(tuning: Tuning) { claim 100 <= tuning.ref
 pub data Tuning { temperament: Temperament, reference: Reference }
 
 // What a tuner hears in a pair. The partials are the two that nearly coincide, in Hz.
-pub data Beat { pair: Pair, low_partial: F64, high_partial: F64, width: Width }
+pub data Beat { tuning: Tuning, pair: Pair, low_partial: F64, high_partial: F64, width: Width }
 
 pub fn Tuning.reference_text(self) -> Text {
   "A4 = {@reference.text().without_trailing_zeros()} Hz"
@@ -42,6 +43,7 @@ pub fn Tuning.beat(self, pair: Pair) -> Beat {
 
   (low_number, high_number) = pair.interval.partials
   Beat {
+    tuning: self,
     pair,
     low_partial: F64(low_number) * @frequency(pair.low),
     high_partial: F64(high_number) * @frequency(pair.high),
@@ -56,7 +58,21 @@ pub fn Beat.rate(self) -> F64 {
   if @width == :pure { 0.0 } else { (@high_partial - @low_partial).abs() }
 }
 
-pub fn Beat.rate_text(self) -> Text { @rate().to_fixed(2) }
+// Within the limits, a rate's float is never off by a hundredth of this many Hz.
+pub const max_rate_error = 1e-7
+
+// The beats in so many seconds, to the nearest whole one. Every printed rate comes from here.
+pub fn Beat.count(self, seconds: Int) -> Int {
+  estimate = @rate() * F64(seconds)
+  is_near_half = (estimate - estimate.floor() - 0.5).abs() <= max_rate_error * F64(seconds)
+  if is_near_half { return precise.count(@tuning, @pair, seconds) }
+  estimate.round().to_int() else panic("the limits keep every partial to thousands of Hz")
+}
+
+pub fn Beat.rate_text(self) -> Text {
+  hundredths = @count(100)
+  "{hundredths / 100}.{(hundredths % 100).zero_pad(2)}"
+}
 
 // As in "D4–G4 fourth, wide, 1.33/s: 4 × D4 = 1174.66 Hz, 3 × G4 = 1175.99 Hz".
 pub fn Beat.explanation(self) -> Text {
