@@ -448,7 +448,22 @@ test "q asks first if a temperament would be lost" {
 
 test "a save that failed doesn't count as saved" {
   Fs.free_bytes = 0
-  expect not quits_after("-sq")
+  expect not quits_after(each("-sq", "-seq", "-esq"))
+}
+
+test "q asks once if a starting point has replaced unsaved work, and says how to get it back" {
+  keys = each("-e", "-p", "-m", "-ep", "-e-+", "-er440\r", "-s-p-")
+  expect not quits_after(keys + "q") and quits_after(keys + "qq")
+  expect screen_after(keys + "q").contains("Earlier work isn't saved: u goes back to it")
+}
+
+test "u brings back the work that was replaced, and q then asks about that" {
+  expect fifths_after("-equ") == "-1/12 P, 0, 0, 0, 0, 0, 0, 0, -11/12 P, 0, 0, 0"
+  expect not quits_after("-equq") and screen_after("-equq") == screen_after("-q")
+}
+
+test "q doesn't ask if no unsaved work was replaced, or after a save, or once it's all undone" {
+  expect quits_after(each("eq", "-seq", "-esq", "-euuq", "-+eq", "r440\req"))
 }
 
 type Choices = List<u8> where it.size <= 60
