@@ -2,30 +2,33 @@
 // compares the two after each.
 import system { FakeDisk }
 import extra/term_ui as ui
+import extra/tui { Frame }
 import ./app { App }
 import ./model
 import ./view
 
 with Fs, Disk, FileInfo, FileControl = FakeDisk.new()
 
-table Press  | keys: Str {
-  down       | "j"
-  up         | "k"
-  narrow     | "-"
-  widen      | "+"
-  make_pure  | "0"
-  absorb     | "a"
-  finer      | "["
-  coarser    | "]"
-  comma      | "c"
-  all_pure   | "p"
-  equal      | "e"
-  meantone   | "m"
-  pitch_440  | "r440\r"
-  pitch_392  | "r392.5\r"
-  pitch_kept | "r0\r\x1b"
-  undo       | "u"
-  save       | "s"
+table Press   | keys: Str {
+  down        | "j"
+  up          | "k"
+  narrow      | "-"
+  widen       | "+"
+  make_pure   | "0"
+  absorb      | "a"
+  finer       | "["
+  coarser     | "]"
+  comma       | "c"
+  all_pure    | "p"
+  equal       | "e"
+  meantone    | "m"
+  pitch_440   | "r440\r"
+  pitch_392   | "r392.5\r"
+  pitch_kept  | "r0\r\x1b"
+  undo        | "u"
+  save        | "s"
+  failed_save | "s"
+  quit        | "q"
 }
 
 type Presses = List<Press> where it.size <= 40
@@ -43,15 +46,31 @@ fn Amount.cents(self) -> F64 {
 // What undo brings back. Fifths are numbered around the circle from C, so 8 is G♯–E♭.
 data Work { settings: [Amount; 12], absorber: Int = 8, reference: Text = "415" }
 
+// `is_lost` marks unsaved work that a starting point has replaced since the last save.
+data Earlier { work: Work, is_lost: Bool }
+
+// What the last key brought up.
+type Response = nothing | asks_about_this | asks_about_earlier | quits
+
 data Bench {
   work: Work = Work { settings: [Amount {}; 12] },
-  earlier: List<Work> = [],
+  earlier: List<Earlier> = [],
+  saved: Work? = none,
+  response: Response = :nothing,
   selected: Int = 0,
   divisor: Int = 12,
   is_syntonic: Bool = false,
 }
 
+fn Bench.is_unsaved(self) -> Bool {
+  starts = [Amount {}, Amount { p: -70 }, Amount { s: -210 }]
+  var safe = starts.map(amount => Work { settings: [amount; 12] })
+  if @saved is some(work) { safe.push(work) }
+  not safe.any(work => work.settings == @work.settings and work.absorber == @work.absorber)
+}
+
 fn Bench.press(edit self, press: Press) {
+  was_asked = replace(edit @response, :nothing) is :asks_about_this | :asks_about_earlier
   var work = copy @work
   parts = 840 / @divisor * if press == :narrow { -1 } else { 1 }
   divisors = [2, 3, 4, 5, 6, 7, 8, 12, 24]
@@ -71,15 +90,33 @@ fn Bench.press(edit self, press: Press) {
     :meantone => work = Work { settings: [Amount { s: -210 }; 12], reference: work.reference }
     :pitch_440 => work.reference = "440"
     :pitch_392 => work.reference = "392.5"
-    :pitch_kept | :save => {}
+    :pitch_kept | :failed_save => {}
+    :save => {
+      @saved = work
+      for edit before in @earlier { before.is_lost = false }
+    }
+    :quit if not was_asked and @is_unsaved() => @response = :asks_about_this
+    :quit if not was_asked and @earlier.any(before => before.is_lost) =>
+      @response = :asks_about_earlier
+    :quit => @response = :quits
     :undo => {
-      if @earlier.pop() is some(before) { @work = before }
+      if @earlier.pop() is some(before) { @work = before.work }
       return
     }
   }
 
   if work.settings.any(setting => setting.p.abs() > 4200 or setting.s.abs() > 4200) { return }
-  if work != @work { @earlier.push(replace(edit @work, work)) }
+  is_lost = press is :all_pure | :equal | :meantone and @is_unsaved()
+  if work != @work {
+    @earlier.push(Earlier { work: replace(edit @work, work), is_lost })
+  }
+}
+
+fn response_shown(session: ui.Session, frame: Frame) -> Response {
+  if session.has_quit() { return :quits }
+  if frame.text().contains("This isn't saved.") { return :asks_about_this }
+  if frame.text().contains("Earlier work isn't saved") { return :asks_about_earlier }
+  :nothing
 }
 
 // Whether `line` says what's left over, where it goes and what it makes of that fifth.
@@ -103,8 +140,17 @@ fn expect_same_as_plain_bench(presses: [Press]) {
   var app = App.new(), bench = Bench {}, session = ui.Session.new((100, 24))
   for press in presses {
     bench.press(press)
+    Fs.free_bytes = if press == :failed_save { 0 } else { 1_000_000 }
     session.send_keys(press.keys, uses_alt: false)
     frame = session.render((edit provider) => with ui.View = edit provider { view.show(edit app) })
+    expect response_shown(session, frame) == bench.response
+
+    // The keys after a quit go on from the same bench, so that a run can try q many times.
+    if session.has_quit() {
+      session = ui.Session.new((100, 24))
+      continue
+    }
+
     lines = frame.text().lines()
     expect lines[0].ends_with("A4 = {bench.work.reference} Hz")
     expect shows_leftover(lines[1], bench.work)
@@ -139,4 +185,18 @@ test "it's the same from a fifth that's at a limit" (presses: Presses, is_wide: 
   step: Press = if is_wide { :widen } else { :narrow }
   to_limit = List.filled(7, Press.coarser) + List.filled(11, step)
   expect_same_as_plain_bench(to_limit + presses)
+}
+
+test "q asks just when the plain bench does, after every key" (presses: Presses) {
+  expect_same_as_plain_bench(presses.flat_map(press => [press, Press.quit]))
+}
+
+// Among these few keys, work is often replaced twice, or saved and then undone.
+const work_presses = [Press.narrow, :widen, :all_pure, :equal, :undo, :undo, :save, :failed_save]
+
+type Choices = List<u8> where it.size <= 30
+
+test "q asks just when it should, however work is replaced, saved and undone" (choices: Choices) {
+  presses = choices.flat_map(choice => [work_presses[choice % work_presses.size], Press.quit])
+  expect_same_as_plain_bench([Press.narrow, :equal] + presses)
 }
