@@ -20,6 +20,8 @@
 6. Saving a sheet never destroys a file, and I'm told if it wasn't saved.
 7. No keys take a fifth's own setting or the reference pitch past its limit, and a refused key
    leaves the tuning as it was.
+8. If a starting point has replaced unsaved work since my last save, and I haven't undone that, `q`
+   asks before it quits.
 
 ## Other rules
 - The bench opens on pure fifths. Each starting point puts the leftover on G♯–E♭, and leaves the
@@ -37,8 +39,12 @@
 - The reference pitch is asked for at the foot of the screen, in place of the list of keys. Anything
   but a pitch in range is left there to be corrected, with a refusal that gives the range.
 - The sheet tunes outward from A4 both ways, and the absorber's pair is only a check.
-- `q` asks once if the temperament is neither a starting point nor the one last saved. Ctrl-C
-  doesn't ask.
+- `q` asks once if the temperament is neither a starting point nor the one last saved. A change of
+  reference pitch alone doesn't make it ask, and Ctrl-C never asks.
+- `q` also asks once if `p`, `e` or `m` has replaced such a temperament. That lasts until every such
+  replacing is undone, or any sheet is saved. A failed save doesn't end it. If the bench shows a
+  starting point or the temperament last saved, the question says that earlier work isn't saved, and
+  that `u` goes back to it. That takes one `u` for each change since.
 - A sheet is for reading. The program doesn't load one.
 - A narrow screen drops the thirds' beat rates, then the commas, then the fifths' beat rates. A
   short one scrolls. To keep the selected fifth in view, it gives up the partials and the list of

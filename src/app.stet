@@ -9,7 +9,7 @@ import ./tuning { Reference, Tuning, read_reference }
 const first_reference: Reference = 415
 
 // What the tuner is told about the last key.
-pub type Notice = done(Text) | refused(Text) | unsaved
+pub type Notice = done(Text) | refused(Text) | quit_question(Text)
 
 pub data App {
   tuning: Tuning,
@@ -17,6 +17,9 @@ pub data App {
   history: List<Tuning> = [],
   // The temperament on the last sheet that was saved.
   saved: Temperament? = none,
+  // Where in the history to find the earliest unsaved work that a starting point has replaced since
+  // the last save. Undoing that one undoes any later ones too.
+  replaced_at: Size? = none,
   // The root of the fifth that the keys act on.
   selected: Note = :c,
   step: Step,
@@ -106,6 +109,7 @@ pub fn App.start_from(edit self, preset: Preset) {
   claim @tuning.temperament == Temperament.new(preset) and @tuning.temperament.absorber == :g_sharp
   claim @tuning.reference == old @tuning.reference and @step == old @step
 
+  if @has_unsaved_work() and @replaced_at is none { @replaced_at = @history.size }
   @retune(Tuning { ..@tuning, temperament: Temperament.new(preset) })
   @notice = :done("Started from {preset.title}.")
 }
@@ -134,9 +138,11 @@ pub fn App.undo(edit self) {
     some(earlier) => @tuning = earlier
     none => @notice = :refused("There's nothing to undo.")
   }
+
+  if @replaced_at == @history.size { @replaced_at = none }
 }
 
-// Whether quitting would lose a temperament that's neither on a sheet nor a starting point.
+// Whether the temperament on the bench is neither on a sheet nor a starting point.
 pub fn App.has_unsaved_work(self) -> Bool {
   current = @tuning.temperament
   @saved != current and Preset.all.all(preset => Temperament.new(preset) != current)

@@ -25,6 +25,12 @@ test "Ctrl-C isn't a success" {
   expect main() == 130
 }
 
+test "Ctrl-C doesn't ask about unsaved work, even if it's been replaced" {
+  run_as_written()
+  Stdin.after(1s, each("-\x03", "-e\x03"))
+  expect main() == 130
+}
+
 test "the terminal is put back after SIGTERM" {
   run_as_written()  // If the signal were lost, the program would rightly keep running.
   Signals.after(1s, :term)

@@ -73,7 +73,7 @@ pub fn show(edit app: App) {
 }
 
 fn press(edit app: App, key: Key) {
-  was_warned = app.notice is some(:unsaved)
+  was_asked = app.notice is some(:quit_question(_))
   app.notice = none
   match key {
     :up | :char('k') => app.move_selection(-1)
@@ -91,9 +91,19 @@ fn press(edit app: App, key: Key) {
     :char('r') => app.typed_reference = ""
     :char('u') => app.undo()
     :char('s') => save_sheet(edit app)
-    :char('q') if app.has_unsaved_work() and not was_warned => app.notice = :unsaved
-    :char('q') => ui.quit()
+    :char('q') if was_asked => ui.quit()
+    :char('q') => ask_or_quit(edit app)
     else => {}
+  }
+}
+
+fn ask_or_quit(edit app: App) {
+  if app.has_unsaved_work() {
+    app.notice = :quit_question("This isn't saved. Press s to save a sheet, or q again to quit.")
+  } else if app.replaced_at is not none {
+    app.notice = :quit_question("Earlier work isn't saved: u goes back to it, and q again quits.")
+  } else {
+    ui.quit()
   }
 }
 
@@ -114,7 +124,7 @@ fn save_sheet(edit app: App) {
     return
   }
 
-  app.saved = app.tuning.temperament
+  (app.saved, app.replaced_at) = (app.tuning.temperament, none)
   app.notice = :done("Saved the sheet as {name}.")
 }
 
@@ -154,7 +164,7 @@ fn status_and_help(app: App, columns: Size, rows: Size, max_help_rows: Size) {
   Run { text, style, .. } = status(app)
 
   // The status leaves a row for the selected fifth, unless there's only one or it's a question.
-  room = if app.notice is some(:unsaved) { rows } else { max(rows - 1, 1) }
+  room = if app.notice is some(:quit_question(_)) { rows } else { max(rows - 1, 1) }
   status_rows = min(wrapped_rows(text, columns), room)
   ui.column(height: :at_most(status_rows), () => ui.text(text, style))
 
@@ -167,11 +177,7 @@ fn status(app: App) -> Run {
   match app.notice {
     none => Run { text: "Step: {app.step.title()}, {app.step.amount().cents().to_fixed(2)}¢" }
     some(:done(message)) => Run { text: message, style: Style { color: :green } }
-    some(:refused(message)) => Run { text: message, style: refusal_style }
-    some(:unsaved) => Run {
-      text: "This isn't saved. Press s to save a sheet, or q again to quit.",
-      style: refusal_style,
-    }
+    some(:refused(message) | :quit_question(message)) => Run { text: message, style: refusal_style }
   }
 }
 

@@ -130,6 +130,8 @@ test "the selected fifth stays in view when the leftover or a message takes anot
 
 test "the question before quitting is whole on a screen of 24 by 8" {
   expect words(type_keys("-q", (24, 8)).1).contains("or q again to quit.")
+  expect words(type_keys("-" + each("p", "e", "m") + "q", (24, 8)).1)
+    .contains("Earlier work isn't saved: u goes back to it, and q again quits.")
 }
 
 // Draws the bench at every height from 8 rows up, and checks what gives way to what.
@@ -145,7 +147,7 @@ fn expect_room_for_what_matters(edit app: App, columns: Int) {
     rows_left = rows - leftover_end - 1
     (opening, ending) = match app.notice {
       none => ("Step:", "{app.step.amount().cents().to_fixed(2)}¢")
-      some(:unsaved) => ("This isn't saved.", "q again to quit.")
+      some(:quit_question(message)) => (message.first_bytes(17), message.last_bytes(16))
       some(:done(message) | :refused(message)) => (message.first_bytes(9), message.last_bytes(7))
     }
 
@@ -154,7 +156,7 @@ fn expect_room_for_what_matters(edit app: App, columns: Int) {
     expect screen.contains(opening) or rows_left == 0
     has_selected = ui.highlighted_text(frame).contains(app.selected.fifth_name())
     is_whole = screen.cut_text(opening).1 is some(rest) and rest.contains(ending)
-    if app.notice is some(:unsaved) {
+    if app.notice is some(:quit_question(_)) {
       expect (is_whole or rows_left < 3) and (has_selected or rows_left <= 3)
     } else {
       expect has_selected or rows_left <= 1
@@ -184,6 +186,12 @@ test "whatever the temperament and the message, the selected fifth and the statu
     _ = render(edit session, edit app)
     for width in [24, columns] { expect_room_for_what_matters(edit app, width) }
   }
+}
+
+test "the question about earlier work gets the same room as the other" {
+  var app = type_keys(each("-eq", "-mq", ugly_keys + "s-p" + ugly_keys + "q")).0
+  expect app.notice is some(:quit_question(_)) and not app.has_unsaved_work()
+  for columns in [24, 40, 80] { expect_room_for_what_matters(edit app, columns) }
 }
 
 test "a screen of any size can be drawn" (columns: u8, rows: u8) {
@@ -464,6 +472,11 @@ test "u brings back the work that was replaced, and q then asks about that" {
 
 test "q doesn't ask if no unsaved work was replaced, or after a save, or once it's all undone" {
   expect quits_after(each("eq", "-seq", "-esq", "-euuq", "-+eq", "r440\req"))
+}
+
+test "q asks until the first of several replacings is undone" {
+  expect not quits_after("-e-m" + "u".repeat(each(0..=3)) + "q")
+  expect quits_after("-e-muuuuq")
 }
 
 type Choices = List<u8> where it.size <= 60

@@ -56,6 +56,8 @@ fn main() {
   wait_for(terminal, edit screen, "(-52 S -56 P)")
   terminal.add("s".bytes)
   wait_for(terminal, edit screen, "Saved the sheet as tuning-sheet-2.txt.")
+  terminal.add("-eq".bytes)
+  wait_for(terminal, edit screen, "Earlier work isn't saved")
   terminal.add("q".bytes)
 
   // Read to the end, since it can't end while the terminal's buffer is full.
