@@ -73,6 +73,32 @@ pub fn show(edit app: App) {
 }
 
 fn press(edit app: App, key: Key) {
+  spec is_at_risk = (old app).has_unsaved_work() or (old app).replaced_at is not none
+  spec should_ask = is_at_risk and not (old app).notice is some(:quit_question(_))
+
+  // Only q asks or quits. It asks once if any work would be lost, and otherwise it quits.
+  claim (app.notice is some(:quit_question(_))) == (key is :char('q') and should_ask)
+  claim (ui.quit called) == (key is :char('q') and not should_ask)
+
+  // Unsaved work is marked just when a starting point replaces it.
+  claim if (old app).replaced_at is none {
+    if key is :char('p' | 'e' | 'm') and (old app).has_unsaved_work() {
+      app.replaced_at == (old app).history.size
+        and app.history == (old app).history + [(old app).tuning]
+    } else {
+      app.replaced_at is none
+    }
+  }
+
+  // The mark stays until a sheet is saved, or u goes back to that work.
+  claim if (old app).replaced_at is some(at) {
+    if sheet_file.save returned _ or (key is :char('u') and app.history.size == at) {
+      app.replaced_at is none
+    } else {
+      app.replaced_at == at
+    }
+  }
+
   was_asked = app.notice is some(:quit_question(_))
   app.notice = none
   match key {
