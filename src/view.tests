@@ -295,6 +295,30 @@ test "an absorber that's past the limit is refused for being the absorber" {
   expect screen_after(ugly_keys + "kkkk" + each("-", "+", "0")).contains("absorbs the leftover.")
 }
 
+const bold_red = Style { color: :red, bold: true }
+
+fn style_of(message: Str, keys: Str) -> Style? {
+  runs = type_keys(keys).1.runs().flat_map(row => row)
+  runs.first_where(run => run.text.contains(message))?.style
+}
+
+test "every refusal is in bold red" {
+  Fs.free_bytes = 0
+  expect style_of("absorbs the leftover.", "kkkk" + each("-", "+", "0")) == bold_red
+  expect style_of(limit_refusal, halves + each("-", "+").repeat(11)) == bold_red
+  expect style_of("nothing to undo.", "u") == bold_red
+  expect style_of("Not saved", "s") == bold_red
+  for typed in ["99.999", "1000.001", "44", "4150", "x"] {
+    expect style_of("Type 100 to 1000 Hz", "r{typed}\r") == bold_red
+  }
+}
+
+test "green is for something done, and not for a question" {
+  expect style_of("Started from", "e") == Style { color: :green }
+  expect style_of("Saved the sheet", "s") == Style { color: :green }
+  expect style_of("isn't saved", each("-q", "-eq")) == bold_red
+}
+
 test "a starting point replaces the whole temperament" {
   expect type_keys("-jap").0.tuning.temperament == Temperament.new(:pure)
   expect type_keys("-jae").0.tuning.temperament == Temperament.new(:equal)
