@@ -22,6 +22,7 @@
    leaves the tuning as it was.
 8. If a starting point has replaced unsaved work since my last save, and I haven't undone that, `q`
    asks before it quits.
+9. A refusal is shown in the refusal's style, bold red, and never in the green of something done.
 
 ## Other rules
 - The bench opens on pure fifths. Each starting point puts the leftover on G♯–E♭, and leaves the

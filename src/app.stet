@@ -47,17 +47,22 @@ spec fn App.changed_only_selected(self, before: App) -> Bool {
 
 spec fn App.can_set_selected(self) -> Bool { @selected != @tuning.temperament.absorber }
 
+// Whether the tuner gets a refusal, and the tuning is as it was, with nothing new to undo.
+pub spec fn App.has_refused(self, before: App) -> Bool {
+  @notice is some(:refused(_)) and @tuning == before.tuning and @history == before.history
+}
+
 // Whether the selected fifth has moved by one step, up if `sign` is 1 and down if it's -1. If
-// that's past the limit, or the fifth is the absorber, the tuning has to be as it was, with nothing
-// new to undo.
+// that's past the limit, or the fifth is the absorber, the step has to be refused.
 spec fn App.stepped_or_refused(self, before: App, sign: Int) -> Bool {
   (was, step) = (before.tuning.temperament.fifth(before.selected), before.step.amount())
   (pythagorean, syntonic) =
     (was.pythagorean + sign * step.pythagorean, was.syntonic + sign * step.syntonic)
   if before.can_set_selected() and is_allowed(pythagorean) and is_allowed(syntonic) {
     @tuning.temperament.fifth(@selected) == Commas { pythagorean, syntonic }
+      and @notice == before.notice
   } else {
-    @tuning == before.tuning and @history == before.history
+    @has_refused(before)
   }
 }
 
@@ -77,7 +82,11 @@ pub fn App.widen(edit self) {
 
 pub fn App.make_pure(edit self) {
   claim @changed_only_selected(old self)
-  claim if @can_set_selected() { @tuning.temperament.fifth(@selected) == Commas {} }
+  claim if @can_set_selected() {
+    @tuning.temperament.fifth(@selected) == Commas {}
+  } else {
+    @has_refused(old self)
+  }
 
   @set_fifth(Commas {})
 }
@@ -116,6 +125,10 @@ pub fn App.start_from(edit self, preset: Preset) {
 
 // Text that isn't a pitch in range is left as it is, to be corrected.
 pub fn App.enter_reference(edit self) {
+  claim if (old @typed_reference) is some(text) and read_reference(text) is none {
+    @has_refused(old self) and @typed_reference == old @typed_reference
+  }
+
   typed = @typed_reference else return
   reference = read_reference(typed) else {
     @notice = :refused("Type 100 to 1000 Hz, with up to 3 decimals.")
@@ -134,6 +147,8 @@ fn App.retune(edit self, changed: Tuning) {
 }
 
 pub fn App.undo(edit self) {
+  claim if (old @history).is_empty() { @has_refused(old self) }
+
   match @history.pop() {
     some(earlier) => @tuning = earlier
     none => @notice = :refused("There's nothing to undo.")

@@ -99,6 +99,12 @@ fn press(edit app: App, key: Key) {
     }
   }
 
+  // Only a starting point or a sheet that was saved is reported as done, and no refused key changes
+  // the tuning.
+  claim (app.notice is some(:done(_)))
+    == (key is :char('p' | 'e' | 'm') or sheet_file.save returned _)
+  claim if app.notice is some(:refused(_)) { app.has_refused(old app) }
+
   was_asked = app.notice is some(:quit_question(_))
   app.notice = none
   match key {
