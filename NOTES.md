@@ -1,12 +1,7 @@
 # Notes
 
 ## Open questions
-- **Which octave is "the middle octave"?** It's taken to be C4 to B4, from middle C up. Some tuners
-  set their bearings from F3 to F4, where other fifths turn into fourths.
-- **Which comma?** The spec doesn't say, and its starting points need both: equal temperament
-  divides the Pythagorean comma, and meantone the syntonic. The tuner can step by either.
-- **What happens to a fifth that stops absorbing the leftover?** It goes back to its own setting,
-  so moving meantone's wolf leaves an ordinary quarter-comma fifth behind.
+None.
 
 ## Rules that must always hold
 1. The circle always closes: my twelve fifths make exactly seven octaves.
@@ -25,6 +20,10 @@
 9. A refusal is shown in the refusal's style, bold red, and never in the green of something done.
 
 ## Other rules
+- The middle octave is C4 to B4, from middle C up.
+- A step may be of either comma, the Pythagorean or the syntonic.
+- A fifth that stops absorbing the leftover goes back to its own setting, so moving meantone's wolf
+  leaves an ordinary quarter-comma fifth behind.
 - The bench opens on pure fifths. Each starting point puts the leftover on G♯–E♭, and leaves the
   reference pitch and the step as they are.
 - The absorber can't be narrowed, widened or made pure, since its size follows from the other
