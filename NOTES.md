@@ -15,17 +15,21 @@ None.
 6. Saving a sheet never destroys a file, and I'm told if it wasn't saved.
 7. No keys take a fifth's own setting or the reference pitch past its limit, and a refused key
    leaves the tuning as it was.
-8. If a starting point has replaced unsaved work since my last save, and I haven't undone that, `q`
-   asks before it quits.
+8. If a starting point or an opened sheet has replaced unsaved work since my last save, and I
+   haven't undone that, `q` asks before it quits.
 9. A refusal is shown in the refusal's style, bold red, and never in the green of something done.
+10. Any sheet that the program has ever saved within today's limits opens as exactly the tuning
+    that it was saved from.
+11. Listing and opening never change a file, and a refused sheet leaves the bench as it was.
+12. No temperament goes by the name of a starting point that it isn't.
 
 ## Other rules
 - The middle octave is C4 to B4, from middle C up.
 - A step may be of either comma, the Pythagorean or the syntonic.
 - A fifth that stops absorbing the leftover goes back to its own setting, so moving meantone's wolf
   leaves an ordinary quarter-comma fifth behind.
-- The bench opens on pure fifths. Each starting point puts the leftover on G♯–E♭, and leaves the
-  reference pitch and the step as they are.
+- The bench opens on pure fifths. Each starting point puts the leftover on G♯–E♭, removes my name,
+  and leaves the reference pitch and the step as they are.
 - The absorber can't be narrowed, widened or made pure, since its size follows from the other
   eleven. The screen says so.
 - A step that would take a fifth's own setting past its limit is refused whole, and leaves nothing
@@ -39,13 +43,32 @@ None.
 - The reference pitch is asked for at the foot of the screen, in place of the list of keys. Anything
   but a pitch in range is left there to be corrected, with a refusal that gives the range.
 - The sheet tunes outward from A4 both ways, and the absorber's pair is only a check.
-- `q` asks once if the temperament is neither a starting point nor the one last saved. A change of
-  reference pitch alone doesn't make it ask, and Ctrl-C never asks.
-- `q` also asks once if `p`, `e` or `m` has replaced such a temperament. That lasts until every such
-  replacing is undone, or any sheet is saved. A failed save doesn't end it. If the bench shows a
-  starting point or the temperament last saved, the question says that earlier work isn't saved, and
-  that `u` goes back to it. That takes one `u` for each change since.
-- A sheet is for reading. The program doesn't load one.
+- `q` asks once if the temperament is neither a starting point nor one that I've saved or opened at
+  any time in this run. A change of reference pitch or of name alone doesn't make it ask, and Ctrl-C
+  never asks.
+- `q` also asks once if a starting point or an opened sheet has replaced such a temperament. That
+  lasts until every such replacing is undone, or any sheet is saved. A failed save doesn't end it.
+  Nor does opening a sheet, except that replaced work isn't unsaved once I've opened a sheet with
+  that very temperament. If what's on the bench isn't unsaved, the question says that earlier work
+  isn't saved, and that `u` goes back to it. That takes one `u` for each change since.
+- A name is asked for as the pitch is, starting from an empty field. A letter with its accents is
+  one character, however it was typed. A name with a control character, such as a pasted tab, is
+  refused, since it couldn't be shown as it is.
+- The seven starting points' names and "Untitled" are refused in any capitals, and also when only
+  spacing or invisible characters differ. A sheet with one of them opens without my name.
+- The name stays through changes to fifths, absorber and pitch, and naming can be undone.
+- If the top row is short of room, the program's title gives way first, and then the name.
+- The list that `o` shows takes the place of the fifths, below the leftover. It goes around from its
+  last row to its first, and ignores the bench's other keys. If the folder can't be listed, it says
+  so, and still has the starting points.
+- Enter reads a sheet again, so it opens what the file holds now. Opening leaves the step and the
+  selected fifth, is reported as done, and takes one `u` to undo.
+- Only a sheet's name, pitch, leftover with its fifth, and twelve fifths' commas count. Line endings
+  don't, nor does anything after the last table's F–C row.
+- A sheet can't be opened if it can't be read, lacks any of those but the name, gives one twice, has
+  something that the keys would refuse or couldn't make, or has fifths that don't close the circle.
+  Nor can a link, which might lead to some other file. Each is listed and marked, and Enter refuses
+  it by its file's name, says why, and leaves the list open.
 - A narrow screen drops the thirds' beat rates, then the commas, then the fifths' beat rates. A
   short one scrolls. To keep the selected fifth in view, it gives up the partials and the list of
   keys, and then cuts a message down to one row. Only a question may take that fifth's place.
