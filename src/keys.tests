@@ -62,9 +62,30 @@ data Bench {
   is_syntonic: Bool = false,
 }
 
+// Pure fifths, but for those given.
+fn tempered(fifths: [Int], amount: Amount) -> [Amount; 12] {
+  var settings = [Amount {}; 12]
+  for at in fifths { settings[at] = amount }
+  settings
+}
+
+// Each starting point's name and settings.
+fn starts() -> List<(Text, [Amount; 12])> {
+  var kirnberger = tempered([0, 1, 2, 3], Amount { s: -210 })
+  kirnberger[6] = Amount { p: -840, s: 840 }
+  [
+    ("pure fifths", [Amount {}; 12]),
+    ("equal temperament", [Amount { p: -70 }; 12]),
+    ("quarter-comma meantone", [Amount { s: -210 }; 12]),
+    ("Werckmeister III", tempered([0, 1, 2, 5], Amount { p: -210 })),
+    ("Kirnberger III", kirnberger),
+    ("Vallotti", tempered([11, 0, 1, 2, 3, 4], Amount { p: -140 })),
+    ("Young II", tempered([0, 1, 2, 3, 4, 5], Amount { p: -140 })),
+  ]
+}
+
 fn Bench.is_unsaved(self) -> Bool {
-  starts = [Amount {}, Amount { p: -70 }, Amount { s: -210 }]
-  var safe = starts.map(amount => Work { settings: [amount; 12] })
+  var safe = starts().map(((_, settings)) => Work { settings })
   if @saved is some(work) { safe.push(work) }
   not safe.any(work => work.settings == @work.settings and work.absorber == @work.absorber)
 }

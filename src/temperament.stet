@@ -3,13 +3,32 @@
 // Twelve pure fifths overshoot seven octaves by a Pythagorean comma, so the circle closes when
 // their tempering adds up to minus that comma. Each fifth has a setting of its own, and whatever
 // the settings leave over is added to one of them, the absorber.
+import arrays
 import ./commas { Commas, parts_per_comma }
 import ./notes { Note }
 
-pub table Preset | title: Str               | setting: Commas {
-  pure           | "pure fifths"            | Commas {}
-  equal          | "equal temperament"      | Commas { pythagorean: -parts_per_comma / 12 }
-  meantone       | "quarter-comma meantone" | Commas { syntonic: -parts_per_comma / 4 }
+pub table Preset | title: Str {
+  pure           | "pure fifths"
+  equal          | "equal temperament"
+  meantone       | "quarter-comma meantone"
+  werckmeister   | "Werckmeister III"
+  kirnberger     | "Kirnberger III"
+  vallotti       | "Vallotti"
+  young          | "Young II"
+}
+
+const schisma = Commas { pythagorean: parts_per_comma, syntonic: -parts_per_comma }
+
+// A starting point's setting for the fifth on `root`.
+table starting_setting(preset: Preset, root: Note) -> Commas {
+  :equal        | _                                => Commas { pythagorean: -parts_per_comma / 12 }
+  :meantone     | _                                => Commas { syntonic: -parts_per_comma / 4 }
+  :werckmeister | :c or :g or :d or :b             => Commas { pythagorean: -parts_per_comma / 4 }
+  :kirnberger   | :c or :g or :d or :a             => Commas { syntonic: -parts_per_comma / 4 }
+  :kirnberger   | :f_sharp                         => schisma.negated()
+  :vallotti     | :f or :c or :g or :d or :a or :e => Commas { pythagorean: -parts_per_comma / 6 }
+  :young        | :c or :g or :d or :a or :e or :b => Commas { pythagorean: -parts_per_comma / 6 }
+  _             | _                                => Commas {}
 }
 
 pub type Temperament { settings: [Commas; 12], pub readonly absorber: Note }
@@ -29,7 +48,8 @@ pub type CantSet = is_absorber | past_limit
 
 // The leftover starts on G♯–E♭, where the wolf usually lives.
 pub fn Temperament.new(preset: Preset) -> Temperament {
-  Temperament { settings: [preset.setting; 12], absorber: :g_sharp }
+  settings = arrays.map(Note.all, root => starting_setting(preset, root))
+  Temperament { settings, absorber: :g_sharp }
 }
 
 // What has to be added to the settings to close the circle.

@@ -13,6 +13,22 @@ test "the starting points have their textbook fifths" {
   expect fifths_in_cents(Temperament.new(:meantone)) == regular("-5.38", "+35.68")
 }
 
+fn fifths_in_commas(preset: Preset) -> Text {
+  Temperament.new(preset).fifths().map(fifth => fifth.fractions_text()).join(", ")
+}
+
+test fifths_in_commas {
+  :werckmeister => "-1/4 P, -1/4 P, -1/4 P, 0, 0, -1/4 P, 0, 0, 0, 0, 0, 0"
+  :kirnberger   => "-1/4 S, -1/4 S, -1/4 S, -1/4 S, 0, 0, +1 S -1 P, 0, 0, 0, 0, 0"
+  :vallotti     => "-1/6 P, -1/6 P, -1/6 P, -1/6 P, -1/6 P, 0, 0, 0, 0, 0, 0, -1/6 P"
+  :young        => "-1/6 P, -1/6 P, -1/6 P, -1/6 P, -1/6 P, -1/6 P, 0, 0, 0, 0, 0, 0"
+}
+
+test "the well temperaments leave nothing over" {
+  temperament = Temperament.new(each(:werckmeister, :kirnberger, :vallotti, :young))
+  expect temperament.leftover() == Commas {} and temperament.absorber == :g_sharp
+}
+
 test "the leftover is a comma, nothing, or meantone's diesis" {
   expect Temperament.new(:pure).leftover().cents_text() == "-23.46"
   expect Temperament.new(:equal).leftover() == Commas {}

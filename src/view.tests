@@ -229,6 +229,10 @@ test "Werckmeister III and Kirnberger III can be typed in" {
     == "-1/4 S, -1/4 S, -1/4 S, -1/4 S, 0, 0, +1 S -1 P, 0, 0, 0, 0, 0"
 }
 
+test "a well temperament that's typed in is a starting point, and so isn't unsaved work" {
+  expect quits_after("]]]]]-j-j-jjj-q") and not quits_after("]]]]]-j-j-jjj-aq")
+}
+
 test "the step stops at its finest and its coarsest" {
   expect screen_after("[[[").contains("Step: 1/24 Pythagorean comma (P), 0.98¢")
   expect screen_after("c" + "]".repeat(20)).contains("Step: 1/2 syntonic comma (S), 10.75¢")
