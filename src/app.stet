@@ -160,5 +160,5 @@ pub fn App.undo(edit self) {
 // Whether the temperament on the bench is neither on a sheet nor a starting point.
 pub fn App.has_unsaved_work(self) -> Bool {
   current = @tuning.temperament
-  @saved != current and Preset.all.all(preset => Temperament.new(preset) != current)
+  @saved != current and current.preset() is none
 }

@@ -84,6 +84,14 @@ fn starts() -> List<(Text, [Amount; 12])> {
   ]
 }
 
+fn Work.title(self) -> Text {
+  for (name, settings) in starts() {
+    if @settings == settings and @absorber == 8 { return name }
+  }
+
+  "Untitled"
+}
+
 fn Bench.is_unsaved(self) -> Bool {
   var safe = starts().map(((_, settings)) => Work { settings })
   if @saved is some(work) { safe.push(work) }
@@ -173,7 +181,8 @@ fn expect_same_as_plain_bench(presses: [Press]) {
     }
 
     lines = frame.text().lines()
-    expect lines[0].ends_with("A4 = {bench.work.reference} Hz")
+    expect lines[0].words().list().join(" ")
+      == "Harpsichord Temperament Bench {bench.work.title()} A4 = {bench.work.reference} Hz"
     expect shows_leftover(lines[1], bench.work)
     expect ui.highlighted_text(frame).contains(model.names_around_circle(7)[bench.selected])
 

@@ -11,6 +11,7 @@ const beat_alignments: List<unicode.Align> = [:left, :left, :left, :right, :righ
 pub fn text(tuning: Tuning) -> Text {
   """
     HARPSICHORD TUNING SHEET
+    Name: {tuning.title()}
 
     {tuning.reference_text()}. Every note is in the middle octave, from middle C (C4) to B4.
     {tuning.temperament.leftover_text()}

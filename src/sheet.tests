@@ -23,6 +23,12 @@ test "the meantone sheet starts from A and ends at the wolf, within 80 columns" 
   expect sheet.lines().all(line => line.char_count() <= 80)
 }
 
+test "the name is under the heading" {
+  (absorber, name) = each((Note.g_sharp, "Vallotti"), (Note.c, "Untitled"))
+  sheet = text(Tuning { temperament: model.edited(:vallotti, [:absorb(absorber)]), reference: 415 })
+  expect sheet.lines()[..2] == ["HARPSICHORD TUNING SHEET", "Name: {name}"]
+}
+
 test "every line of a sheet is true of the notes that it names" (
   preset: Preset,
   edits: List<Edit>,

@@ -52,6 +52,11 @@ pub fn Temperament.new(preset: Preset) -> Temperament {
   Temperament { settings, absorber: :g_sharp }
 }
 
+// The starting point that this is exactly, absorber included.
+pub fn Temperament.preset(self) -> Preset? {
+  Preset.all.first_where(preset => Temperament.new(preset) == self)
+}
+
 // What has to be added to the settings to close the circle.
 pub fn Temperament.leftover(self) -> Commas {
   Commas {

@@ -1,6 +1,7 @@
 // A temperament at a reference pitch: the frequencies of its notes, and the beats between them.
 import ./commas { Commas, Width }
 import ./heights { harmonic, pitch }
+import ./names { default_name }
 import ./notes { Note }
 import ./pair { Pair }
 import ./precise
@@ -20,6 +21,9 @@ pub data Tuning { temperament: Temperament, reference: Reference }
 
 // What a tuner hears in a pair. The partials are the two that nearly coincide, in Hz.
 pub data Beat { tuning: Tuning, pair: Pair, low_partial: F64, high_partial: F64, width: Width }
+
+// The name that it goes by, on the screen and on a sheet.
+pub fn Tuning.title(self) -> Text { default_name(@temperament) }
 
 pub fn Tuning.reference_text(self) -> Text {
   "A4 = {@reference.text().without_trailing_zeros()} Hz"

@@ -13,6 +13,8 @@ import ./tuning { Tuning }
 // With fewer rows than this, or if they'd take over half, the screen does without its trimmings.
 const roomy_rows = 20
 
+const program_title = "Harpsichord Temperament Bench"
+
 const reference_question = "Reference pitch of A4, in Hz"
 
 const refusal_style = Style { color: :red, bold: true }
@@ -171,11 +173,16 @@ fn reference_input(edit app: App) {
   ui.label("Enter sets it, and Esc leaves it as it is.", style: Style { dim: true })
 }
 
+// The program's title is left out unless there's room for it beside the whole name.
 fn title_line(tuning: Tuning) {
-  ui.row(gap: 2, () => {
-    ui.label("Harpsichord Temperament Bench", style: Style { bold: true }, width: :fill)
-    ui.label(tuning.reference_text(), style: Style { bold: true })
-  })
+  (name, reference) = (tuning.title(), tuning.reference_text())
+  (gap, style) = (2, Style { bold: true })
+  ui.column(height: :fixed(1), () => ui.with_size((columns, _) => ui.row(gap: gap, () => {
+    room = columns - tui.display_width(name) - tui.display_width(reference) - 2 * gap
+    if program_title.size <= room { ui.label(program_title, style) }
+    ui.label(name, Style { ..style, color: :cyan }, width: :fill)
+    ui.label(reference, style)
+  })))
 }
 
 // This wraps, so that no part of it is ever cut off.

@@ -233,6 +233,31 @@ test "a well temperament that's typed in is a starting point, and so isn't unsav
   expect quits_after("]]]]]-j-j-jjj-q") and not quits_after("]]]]]-j-j-jjj-aq")
 }
 
+// The name in the top row.
+fn name_after(keys: Str) -> Text {
+  top_row = screen_after(keys).lines()[0].trim_prefix("Harpsichord Temperament Bench")
+  top_row.cut_last('A').0.trim()
+}
+
+test name_after {
+  ""                 => "pure fifths"
+  "e"                => "equal temperament"
+  "mr440\r"          => "quarter-comma meantone"
+  "ea"               => "Untitled"
+  "]]]]]-j-j-jjj-"   => "Werckmeister III"
+  "]]]]]-j-j-jjj--"  => "Untitled"
+  "]]]]]-j-j-jjj--+" => "Werckmeister III"
+}
+
+test "a narrow top row gives up the program's title, then the name, and keeps the pitch" {
+  top_rows = [66, 65, 24].map(columns => Text(type_keys("m", (columns, 24)).1.text().lines()[0]))
+  expect top_rows == [
+    "Harpsichord Temperament Bench  quarter-comma meantone  A4 = 415 Hz",
+    "quarter-comma meantone                                A4 = 415 Hz",
+    "quarter-co…  A4 = 415 Hz",
+  ]
+}
+
 test "the step stops at its finest and its coarsest" {
   expect screen_after("[[[").contains("Step: 1/24 Pythagorean comma (P), 0.98¢")
   expect screen_after("c" + "]".repeat(20)).contains("Step: 1/2 syntonic comma (S), 10.75¢")
