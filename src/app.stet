@@ -1,5 +1,6 @@
 // The state of the bench, and what the tuner can do to it. It knows nothing of the screen.
 import ./commas { Commas }
+import ./names { read_name }
 import ./notes { Note }
 import ./step { Step }
 import ./temperament { Preset, Temperament, is_allowed, max_commas }
@@ -10,6 +11,12 @@ const first_reference: Reference = 415
 
 // What the tuner is told about the last key.
 pub type Notice = done(Text) | refused(Text) | quit_question(Text)
+
+// What the tuner can be asked to type.
+pub type Subject = reference | name
+
+// What the keys go to: the fifths, or an answer that's being typed.
+pub type Mode = bench | asking(Subject, Text)
 
 pub data App {
   tuning: Tuning,
@@ -24,8 +31,7 @@ pub data App {
   selected: Note = :c,
   step: Step,
   notice: Notice? = none,
-  // What has been typed, while the tuner is being asked for a reference pitch.
-  typed_reference: Text? = none,
+  mode: Mode = :bench,
 }
 
 pub fn App.new() -> App {
@@ -41,6 +47,7 @@ spec fn App.changed_only_selected(self, before: App) -> Bool {
   @selected == before.selected
     and @step == before.step
     and @tuning.reference == before.tuning.reference
+    and @tuning.name == before.tuning.name
     and @tuning.temperament.differs_only_at(before.selected, before.tuning.temperament)
     and (before.can_set_selected() or @tuning == before.tuning)
 }
@@ -114,32 +121,39 @@ pub fn App.absorb_here(edit self) {
 }
 
 pub fn App.start_from(edit self, preset: Preset) {
-  // Only the temperament is replaced, and its leftover goes to G♯–E♭.
+  // Only the temperament is replaced, and its leftover goes to G♯–E♭. The tuner's name goes too.
   claim @tuning.temperament == Temperament.new(preset) and @tuning.temperament.absorber == :g_sharp
-  claim @tuning.reference == old @tuning.reference and @step == old @step
+  claim @tuning.reference == old @tuning.reference and @step == old @step and @tuning.name is none
 
   if @has_unsaved_work() and @replaced_at is none { @replaced_at = @history.size }
-  @retune(Tuning { ..@tuning, temperament: Temperament.new(preset) })
+  @retune(Tuning { temperament: Temperament.new(preset), reference: @tuning.reference })
   @notice = :done("Started from {preset.title}.")
 }
 
-// Text that isn't a pitch in range is left as it is, to be corrected.
-pub fn App.enter_reference(edit self) {
-  claim if (old @typed_reference) is some(text) and read_reference(text) is none {
-    @has_refused(old self) and @typed_reference == old @typed_reference
+// An answer that's refused is left as it is, to be corrected.
+pub fn App.enter_answer(edit self) {
+  claim if (old @mode) is :asking(:reference, text) and read_reference(text) is none {
+    @has_refused(old self) and @mode == old @mode
   }
 
-  typed = @typed_reference else return
-  reference = read_reference(typed) else {
-    @notice = :refused("Type 100 to 1000 Hz, with up to 3 decimals.")
-    return
+  :asking(subject, typed) = @mode else return
+  var changed = copy @tuning
+  match subject {
+    :reference => changed.reference = read_reference(typed) else {
+      @notice = :refused("Type 100 to 1000 Hz, with up to 3 decimals.")
+      return
+    }
+    :name => changed.name = read_name(typed) catch problem {
+      @notice = :refused(problem.message)
+      return
+    }
   }
 
-  @retune(Tuning { ..@tuning, reference })
-  @close_reference()
+  @retune(changed)
+  @return_to_bench()
 }
 
-pub fn App.close_reference(edit self) { (@typed_reference, @notice) = (none, none) }
+pub fn App.return_to_bench(edit self) { (@mode, @notice) = (:bench, none) }
 
 // Every change to the tuning comes through here, so that it can be undone.
 fn App.retune(edit self, changed: Tuning) {

@@ -25,6 +25,10 @@ table Press   | keys: Str {
   pitch_440   | "r440\r"
   pitch_392   | "r392.5\r"
   pitch_kept  | "r0\r\x1b"
+  name        | "nMine\r"
+  other_name  | "n pequeño \r"
+  no_name     | "n\r"
+  name_kept   | "nvallotti\r\x1b"
   undo        | "u"
   save        | "s"
   failed_save | "s"
@@ -44,7 +48,7 @@ fn Amount.cents(self) -> F64 {
 }
 
 // What undo brings back. Fifths are numbered around the circle from C, so 8 is G♯–E♭.
-data Work { settings: [Amount; 12], absorber: Int = 8, reference: Text = "415" }
+data Work { settings: [Amount; 12], absorber: Int = 8, reference: Text = "415", name: Text = "" }
 
 // `is_lost` marks unsaved work that a starting point has replaced since the last save.
 data Earlier { work: Work, is_lost: Bool }
@@ -85,6 +89,7 @@ fn starts() -> List<(Text, [Amount; 12])> {
 }
 
 fn Work.title(self) -> Text {
+  if @name != "" { return @name }
   for (name, settings) in starts() {
     if @settings == settings and @absorber == 8 { return name }
   }
@@ -119,7 +124,10 @@ fn Bench.press(edit self, press: Press) {
     :meantone => work = Work { settings: [Amount { s: -210 }; 12], reference: work.reference }
     :pitch_440 => work.reference = "440"
     :pitch_392 => work.reference = "392.5"
-    :pitch_kept | :failed_save => {}
+    :name => work.name = "Mine"
+    :other_name => work.name = "pequeño"
+    :no_name => work.name = ""
+    :pitch_kept | :name_kept | :failed_save => {}
     :save => {
       @saved = work
       for edit before in @earlier { before.is_lost = false }
@@ -201,7 +209,7 @@ test "the bench does what the plain one does, key by key" (presses: Presses) {
 
 test "no key disturbs what it isn't for, once everything has been changed" {
   changes = [Press.meantone, :absorb, :down, :coarser, :widen, :comma, :narrow, :pitch_440]
-  expect_same_as_plain_bench(changes + [each(Press.all), :narrow, :undo, :undo])
+  expect_same_as_plain_bench(changes + [:name, each(Press.all), :narrow, :undo, :undo])
 }
 
 test "every size of step narrows by its own fraction of either comma" {

@@ -1,7 +1,7 @@
 // A temperament at a reference pitch: the frequencies of its notes, and the beats between them.
 import ./commas { Commas, Width }
 import ./heights { harmonic, pitch }
-import ./names { default_name }
+import ./names { Name, default_name }
 import ./notes { Note }
 import ./pair { Pair }
 import ./precise
@@ -17,13 +17,16 @@ pub fn read_reference(text: Str) -> Reference? { Reference.of(try Hertz.read(tex
 // Whatever code sets the reference, it can't be outside the owner's range.
 pub proof fn the_reference_is_in_range(tuning: Tuning) { claim 100 <= tuning.reference <= 1000 }
 
-pub data Tuning { temperament: Temperament, reference: Reference }
+pub data Tuning { temperament: Temperament, reference: Reference, name: Name? = none }
 
 // What a tuner hears in a pair. The partials are the two that nearly coincide, in Hz.
 pub data Beat { tuning: Tuning, pair: Pair, low_partial: F64, high_partial: F64, width: Width }
 
 // The name that it goes by, on the screen and on a sheet.
-pub fn Tuning.title(self) -> Text { default_name(@temperament) }
+pub fn Tuning.title(self) -> Text {
+  name = @name else return default_name(@temperament)
+  name.text
+}
 
 pub fn Tuning.reference_text(self) -> Text {
   "A4 = {@reference.text().without_trailing_zeros()} Hz"

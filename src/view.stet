@@ -1,7 +1,7 @@
 // What the screen shows, and what each key does.
 import extra/term_ui as ui
 import extra/tui { Key, Run, Style }
-import ./app { App }
+import ./app { App, Subject }
 import ./circle_table { absorber_mark }
 import ./pair { Pair }
 import ./palette { fifth_style }
@@ -15,7 +15,15 @@ const roomy_rows = 20
 
 const program_title = "Harpsichord Temperament Bench"
 
-const reference_question = "Reference pitch of A4, in Hz"
+table question(subject: Subject) -> Str {
+  :reference => "Reference pitch of A4, in Hz"
+  :name      => "Name of this temperament"
+}
+
+table placeholder(subject: Subject) -> Str {
+  :reference => "such as 392, 415 or 440"
+  :name      => "up to 30 characters, or none to remove your name"
+}
 
 const refusal_style = Style { color: :red, bold: true }
 
@@ -31,6 +39,7 @@ const key_hints: List<(Str, Str)> = [
   ("e", "equal"),
   ("m", "meantone"),
   ("r", "reference pitch"),
+  ("n", "name"),
   ("u", "undo"),
   ("s", "save sheet"),
   ("q", "quit"),
@@ -53,19 +62,16 @@ pub fn show(edit app: App) {
       ui.text(partials)
     }
 
-    if app.typed_reference is none {
+    if app.mode is :asking(subject, _) {
+      ask(edit app, subject, is_roomy)
+    } else {
       free_rows = if is_roomy { rows - trimming_rows } else { rows }
       max_help_rows = if is_roomy { rows / 4 } else { rows }
       status_and_help(app, columns, free_rows, max_help_rows)
-    } else if is_roomy {
-      ui.panel(reference_question, () => reference_input(edit app))
-    } else {
-      ui.label(reference_question, style: Style { bold: true })
-      reference_input(edit app)
     }
   })
 
-  if app.typed_reference is not none { return }
+  if app.mode is :asking(_, _) { return }
 
   ui.intercept_keys(event => {
     :key(key, :plain) = event else return false
@@ -122,7 +128,8 @@ fn press(edit app: App, key: Key) {
     :char('p') => app.start_from(:pure)
     :char('e') => app.start_from(:equal)
     :char('m') => app.start_from(:meantone)
-    :char('r') => app.typed_reference = ""
+    :char('r') => app.mode = :asking(:reference, "")
+    :char('n') => app.mode = :asking(:name, "")
     :char('u') => app.undo()
     :char('s') => save_sheet(edit app)
     :char('q') if was_asked => ui.quit()
@@ -162,13 +169,19 @@ fn save_sheet(edit app: App) {
   app.notice = :done("Saved the sheet as {name}.")
 }
 
-fn reference_input(edit app: App) {
-  edit typed = app.typed_reference else return
-  if ui.text_input("hertz", edit typed, placeholder: "such as 392, 415 or 440") {
-    app.enter_reference()
+fn ask(edit app: App, subject: Subject, is_roomy: Bool) {
+  if is_roomy {
+    ui.panel(question(subject), () => answer_input(edit app))
+  } else {
+    ui.label(question(subject), style: Style { bold: true })
+    answer_input(edit app)
   }
+}
 
-  if ui.is_pressed(:escape) { app.close_reference() }
+fn answer_input(edit app: App) {
+  :asking(subject, typed) = edit app.mode else return
+  if ui.text_input(subject.name, edit typed, placeholder(subject)) { app.enter_answer() }
+  if ui.is_pressed(:escape) { app.return_to_bench() }
   if app.notice is some(:refused(message)) { ui.text(message, style: refusal_style) }
   ui.label("Enter sets it, and Esc leaves it as it is.", style: Style { dim: true })
 }

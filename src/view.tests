@@ -74,7 +74,9 @@ test "the question about the reference pitch doesn't hide the leftover" {
 
 test "no question or message hides the leftover, down to a screen of 24 by 8" {
   var app = type_keys(ugly_keys).0, session = ui.Session.new((80, 24))
-  session.send_keys(each("", "r", "r0\r", "r" + "9".repeat(200) + "\r", "s", "q", "kkkk-", "j+"))
+  long = "9".repeat(200) + "\r"
+  named = "n" + "調".repeat(30) + "\r"
+  session.send_keys(each("", "r", "r0\r", "r" + long, "n" + long, named, "s", "q", "kkkk-", "j+"))
   for columns in [24, 25, 40, 79, 80, 200] {
     for rows in 8..=25 {
       session.resize((columns, rows))
@@ -207,7 +209,7 @@ test "the pointer marks the selected fifth alone, for a terminal with no highlig
 test "the list of keys is whole at 80 by 24, and says what each key does" {
   expect screen_after("").replace("\u{a0}", " ").lines().last_items(2) == [
     "↑↓ pick  ← narrow  → widen  0 pure  a absorb here  [ ] step  c comma  p all pure",
-    "e equal  m meantone  r reference pitch  u undo  s save sheet  q quit",
+    "e equal  m meantone  r reference pitch  n name  u undo  s save sheet  q quit",
   ]
 }
 
@@ -247,6 +249,35 @@ test name_after {
   "]]]]]-j-j-jjj-"   => "Werckmeister III"
   "]]]]]-j-j-jjj--"  => "Untitled"
   "]]]]]-j-j-jjj--+" => "Werckmeister III"
+}
+
+test "my name stays through changes to fifths, absorber and pitch, but not a starting point" {
+  expect name_after("n  Couperin à Paris \r-j+0ar440\r") == "Couperin à Paris"
+  expect name_after("nMine\r" + each("p", "-p")) == "pure fifths"
+  expect name_after("nMine\r" + each("p", "e", "m") + "u") == "Mine"
+}
+
+test "an empty name removes mine, Esc leaves it, and u brings it back" {
+  expect name_after("-nMine\rn\r") == "Untitled"
+  expect name_after("-nMine\r" + each("n\ru", "nOther\ru", "nOther" + escape)) == "Mine"
+}
+
+test "a name that's refused is left to be corrected" {
+  typed = each("vallotti", "UNTITLED", "a".repeat(31))
+  app = type_keys("n{typed}\r").0
+  expect app.tuning == App.new().tuning and app.mode == :asking(:name, typed)
+  expect type_keys("n{typed}\r" + escape).0 == App.new()
+  expect name_after("n{typed}\r\x7f\r") == typed.first_bytes(typed.size - 1)
+}
+
+test "the longest name is whole at 80 columns, beside the longest pitch" {
+  name = each("é", "e\u{301}", "調").repeat(30)
+  top_row = screen_after("n{name}\rr999.999\r").lines()[0]
+  expect top_row.contains(name) and top_row.ends_with("  A4 = 999.999 Hz")
+}
+
+test "naming alone doesn't make q ask" {
+  expect quits_after(each("nMine\rq", "nMine\req", "-snMine\rq"))
 }
 
 test "a narrow top row gives up the program's title, then the name, and keeps the pitch" {
@@ -337,6 +368,8 @@ test "every refusal is in bold red" {
   expect style_of(limit_refusal, halves + each("-", "+").repeat(11)) == bold_red
   expect style_of("nothing to undo.", "u") == bold_red
   expect style_of("Not saved", "s") == bold_red
+  expect style_of("Only the bench", "nvallotti\r") == bold_red
+  expect style_of("A name can", "n{"a".repeat(31)}\r") == bold_red
   for typed in ["99.999", "1000.001", "44", "4150", "x"] {
     expect style_of("Type 100 to 1000 Hz", "r{typed}\r") == bold_red
   }
@@ -424,7 +457,7 @@ test "the reference can be at either end of its range" {
 test "a reference outside 100 to 1000 Hz is left to be corrected, and the range is given" {
   typed = each("99.999", "1000.001", "44", "4150", "9000000000000000")
   (app, frame) = type_keys("er{typed}\r")
-  expect app.tuning == type_keys("e").0.tuning and app.typed_reference == Text(typed)
+  expect app.tuning == type_keys("e").0.tuning and app.mode == :asking(:reference, typed)
   expect frame.text().contains("A4 = 415 Hz") and frame.text().contains("100 to 1000 Hz")
 }
 
@@ -485,7 +518,7 @@ test "a failed save is reported in view of the leftover, down to a screen of 24 
 }
 
 test "u undoes one change of any kind" {
-  change = each("-", "+", "0", "a", "p", "e", "m", "r440\r")
+  change = each("-", "+", "0", "a", "p", "e", "m", "r440\r", "nMine\r")
   expect type_keys("--" + change).0.tuning != type_keys("--").0.tuning
   expect type_keys("--" + change + "u").0.tuning == type_keys("--").0.tuning
 }

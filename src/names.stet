@@ -1,0 +1,49 @@
+// What a temperament is called.
+import unicode
+import ./temperament { Preset, Temperament }
+
+const untitled = "Untitled"
+
+// A letter with its accents counts as one.
+const max_characters = 30
+
+// A name that the tuner has given. Only `read_name` makes one.
+pub type Name { pub readonly text: Text }
+
+pub table BadName | message: Str {
+  too_long        | "A name can have up to 30 characters."
+  unprintable     | "A name can't have control characters."
+  reserved        | "Only the bench gives that name."
+}
+
+// Reads a name that was typed, or is on a sheet. An empty one is no name.
+pub fn read_name(typed: Str) -> Name? {
+  text = unicode.trim(typed)
+  if text.is_empty() { return none }
+  if unicode.grapheme_count(text) > max_characters { fail BadName.too_long }
+  if text.chars.any(char => char.is_unsafe_to_print()) { fail BadName.unprintable }
+  if is_reserved(text) { fail BadName.reserved }
+  Name { text }
+}
+
+// Whether `text` would pass for one of the names that `default_name` gives.
+fn is_reserved(text: Str) -> Bool {
+  key = likeness(text)
+  key == likeness(untitled) or Preset.all.any(preset => key == likeness(preset.title))
+}
+
+// This is the same for names that differ only in capitals, spacing or invisible characters.
+fn likeness(text: Str) -> Text {
+  var visible = ""
+  for char in text.chars {
+    if not unicode.is_default_ignorable(char) { visible.push_char(char) }
+  }
+
+  unicode.name_key(unicode.words(visible).join(" "))
+}
+
+// The name that a temperament goes by if the tuner hasn't given it one.
+pub fn default_name(temperament: Temperament) -> Str {
+  preset = temperament.preset() else return untitled
+  preset.title
+}
