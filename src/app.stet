@@ -22,8 +22,8 @@ pub data App {
   tuning: Tuning,
   // The tunings to go back to, the latest last.
   history: List<Tuning> = [],
-  // The temperament on the last sheet that was saved.
-  saved: Temperament? = none,
+  // The temperament of each sheet that has been saved in this run.
+  on_sheets: List<Temperament> = [],
   // Where in the history to find the earliest unsaved work that a starting point has replaced since
   // the last save. Undoing that one undoes any later ones too.
   replaced_at: Size? = none,
@@ -174,5 +174,5 @@ pub fn App.undo(edit self) {
 // Whether the temperament on the bench is neither on a sheet nor a starting point.
 pub fn App.has_unsaved_work(self) -> Bool {
   current = @tuning.temperament
-  @saved != current and current.preset() is none
+  not @on_sheets.has(current) and current.preset() is none
 }

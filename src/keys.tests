@@ -59,7 +59,7 @@ type Response = nothing | asks_about_this | asks_about_earlier | quits
 data Bench {
   work: Work = Work { settings: [Amount {}; 12] },
   earlier: List<Earlier> = [],
-  saved: Work? = none,
+  on_sheets: List<Work> = [],
   response: Response = :nothing,
   selected: Int = 0,
   divisor: Int = 12,
@@ -98,8 +98,7 @@ fn Work.title(self) -> Text {
 }
 
 fn Bench.is_unsaved(self) -> Bool {
-  var safe = starts().map(((_, settings)) => Work { settings })
-  if @saved is some(work) { safe.push(work) }
+  safe = starts().map(((_, settings)) => Work { settings }) + @on_sheets
   not safe.any(work => work.settings == @work.settings and work.absorber == @work.absorber)
 }
 
@@ -129,7 +128,7 @@ fn Bench.press(edit self, press: Press) {
     :no_name => work.name = ""
     :pitch_kept | :name_kept | :failed_save => {}
     :save => {
-      @saved = work
+      @on_sheets.push(work)
       for edit before in @earlier { before.is_lost = false }
     }
     :quit if not was_asked and @is_unsaved() => @response = :asks_about_this

@@ -155,9 +155,9 @@ fn save_sheet(edit app: App) {
 
   // The tuner is told that it's saved only if it is. If not, that's said, and it stays unsaved.
   claim if sheet_file.save returned _ {
-    app.notice is some(:done(_)) and app.saved == app.tuning.temperament
+    app.notice is some(:done(_)) and app.on_sheets == old app.on_sheets + [app.tuning.temperament]
   } else {
-    app.notice is some(:refused(_)) and app.saved == old app.saved
+    app.notice is some(:refused(_)) and app.on_sheets == old app.on_sheets
   }
 
   name = sheet_file.save(sheet.text(app.tuning)) catch e {
@@ -165,7 +165,8 @@ fn save_sheet(edit app: App) {
     return
   }
 
-  (app.saved, app.replaced_at) = (app.tuning.temperament, none)
+  app.on_sheets.push(app.tuning.temperament)
+  app.replaced_at = none
   app.notice = :done("Saved the sheet as {name}.")
 }
 

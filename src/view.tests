@@ -540,6 +540,10 @@ test "q asks first if a temperament would be lost" {
   expect screen_after("-q").contains("q again to quit")
 }
 
+test "a temperament that was saved at any time in this run isn't unsaved work" {
+  expect quits_after(each("-s-suq", "-s-sueq", "-s-s+q"))
+}
+
 test "a save that failed doesn't count as saved" {
   Fs.free_bytes = 0
   expect not quits_after(each("-sq", "-seq", "-esq"))
