@@ -23,6 +23,14 @@ pub fn Commas.minus(self, other: Commas) -> Commas {
   Commas { pythagorean: @pythagorean - other.pythagorean, syntonic: @syntonic - other.syntonic }
 }
 
+// For amounts from a file, which may be too large to subtract.
+pub fn Commas.checked_minus(self, other: Commas) -> Commas? {
+  Commas {
+    pythagorean: try @pythagorean.checked_sub(other.pythagorean),
+    syntonic: try @syntonic.checked_sub(other.syntonic),
+  }
+}
+
 pub fn Commas.negated(self) -> Commas { Commas {}.minus(self) }
 
 fn Commas.scaled_size(self) -> i128 {
@@ -105,4 +113,27 @@ fn signed_fraction(parts: Int) -> Text {
   common = parts.abs().gcd(parts_per_comma)
   (numerator, denominator) = (parts.abs() / common, parts_per_comma / common)
   if denominator == 1 { "{sign}{numerator}" } else { "{sign}{numerator}/{denominator}" }
+}
+
+// Reads what `fractions_text` writes. It's none unless each comma comes to a whole number of parts,
+// as every amount that the keys make does.
+pub fn read_fractions(text: Str) -> Commas? {
+  match text.words().list() {
+    ["0"] => Commas {}
+    [s, "S"] => Commas { syntonic: try read_parts(s) }
+    [p, "P"] => Commas { pythagorean: try read_parts(p) }
+    [s, "S", p, "P"] | [p, "P", s, "S"] => Commas {
+      pythagorean: try read_parts(p),
+      syntonic: try read_parts(s),
+    }
+    else => none
+  }
+}
+
+fn read_parts(fraction: Str) -> Int? {
+  (above, below) = fraction.cut('/')
+  scaled = i128(try above.to_int()) * parts_per_comma
+  denominator = i128(try (below else "1").parse_digits(10))
+  if denominator == 0 or scaled % denominator != 0 { return none }
+  Int.of(scaled / denominator)
 }

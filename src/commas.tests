@@ -13,6 +13,16 @@ test "an amount is written in lowest terms" {
   expect Commas { pythagorean: -840, syntonic: 2310 }.fractions_text() == "+11/4 S -1 P"
 }
 
+test "any amount is read back from its fractions" (pythagorean: i32, syntonic: i32) {
+  amount = Commas { pythagorean, syntonic }
+  expect read_fractions(amount.fractions_text()) == amount
+}
+
+test "what isn't a whole number of parts of a comma isn't read" {
+  expect read_fractions(each("", "-1/9 P", "1/0 P", "1/-4 S", "-1/4", "0.5 P", "+1 P +1 P")) is none
+  expect read_fractions("+9223372036854775807 S") is none
+}
+
 test "an amount too small to show still has its sign" {
   // Eleven Pythagorean commas are a hair short of twelve syntonic ones.
   hair = Commas { pythagorean: 11, syntonic: -12 }

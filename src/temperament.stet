@@ -52,6 +52,29 @@ pub fn Temperament.new(preset: Preset) -> Temperament {
   Temperament { settings, absorber: :g_sharp }
 }
 
+pub type BadFifths = past_limit | not_closed
+
+// The temperament that has these fifths and this leftover. The absorber's own setting is whatever
+// the leftover doesn't account for.
+pub fn Temperament.from_fifths(
+  fifths: [Commas; 12],
+  absorber: Note,
+  leftover: Commas,
+) -> Temperament {
+  var settings = fifths
+  settings[Int(absorber)] =
+    fifths[Int(absorber)].checked_minus(leftover) else fail BadFifths.past_limit
+  if not settings.all(setting => is_within_limit(setting)) { fail BadFifths.past_limit }
+  temperament = Temperament { settings, absorber }
+  if temperament.leftover() != leftover { fail BadFifths.not_closed }
+  temperament
+}
+
+fn is_within_limit(setting: Commas) -> Bool {
+  limit = max_commas * parts_per_comma
+  -limit <= setting.pythagorean <= limit and -limit <= setting.syntonic <= limit
+}
+
 // The starting point that this is exactly, absorber included.
 pub fn Temperament.preset(self) -> Preset? {
   Preset.all.first_where(preset => Temperament.new(preset) == self)
@@ -108,8 +131,7 @@ pub fn Temperament.set_fifth(edit self, root: Note, amount: Commas) {
   }
 
   if root == @absorber { fail CantSet.is_absorber }
-  parts = max(amount.pythagorean.abs(), amount.syntonic.abs())
-  if parts > max_commas * parts_per_comma { fail CantSet.past_limit }
+  if not is_within_limit(amount) { fail CantSet.past_limit }
   @settings[Int(root)] = amount
 }
 

@@ -1,0 +1,101 @@
+// Reads a tuning back from a sheet. Only the name, the pitch, the leftover and the fifths' commas
+// count, since everything else follows from them.
+import ./commas { Commas, read_fractions }
+import ./names { Name, read_name }
+import ./notes { Note }
+import ./temperament { Temperament, max_commas }
+import ./tuning { Reference, Tuning, read_reference }
+
+// Why a sheet can't be opened, as the end of a sentence.
+pub data BadSheet { reason: Text }
+
+fn bad_sheet(reason: Str) -> BadSheet { BadSheet { reason } }
+
+pub fn read_sheet(sheet: [u8]) -> Tuning {
+  lines = lines_before_notes(sheet)
+  (name, reference) = (find_name(lines), find_reference(lines))
+  (leftover, absorber) = find_leftover(lines)
+  var fifths = [Commas {}; 12]
+  for root in Note.all { fifths[Int(root)] = find_fifth(lines, root) }
+
+  temperament = Temperament.from_fifths(fifths, absorber, leftover) catch problem {
+    fail bad_sheet(match problem {
+      :past_limit => "a fifth's own setting is past {max_commas} commas"
+      :not_closed => "its fifths don't close the circle"
+    })
+  }
+
+  Tuning { temperament, reference, name }
+}
+
+// A sheet ends with its F–C row. What follows is the tuner's, and needn't even be UTF-8.
+fn lines_before_notes(sheet: [u8]) -> List<[u8]> {
+  var lines = List<[u8]>()
+  for line in sheet.split('\n') {
+    lines.push(line.trim())
+    if is_row(line.trim(), :f) { break }
+  }
+
+  lines
+}
+
+// Whether `line` is the last table's row for `root`, as in "C4  261.04  C–G  -1/12 P  -1.96 …".
+fn is_row(line: [u8], root: Note) -> Bool {
+  line.strip_prefix(root.label) is some(rest)
+    and rest.starts_with("4")
+    and line.words().any(word => word == root.fifth_name().bytes)
+}
+
+// The line that gives `what`, if there is one. Of two, there's no telling which is meant.
+fn find_line(lines: [[u8]], what: Str, gives_it: fn([u8]) -> Bool) -> Text? {
+  found = lines.filter(line => gives_it(line))
+  if found.size > 1 { fail bad_sheet("it gives {what} twice") }
+  line = (try found.first()).utf8() else fail bad_sheet("{what} isn't UTF-8 text")
+  Text(line)
+}
+
+// Older sheets have no name, and one that only the bench gives isn't the tuner's.
+fn find_name(lines: [[u8]]) -> Name? {
+  line = try find_line(lines, "the name", each => each.starts_with("Name:"))
+  read_name(line.trim_prefix("Name:")) catch problem {
+    match problem {
+      :reserved => none
+      :too_long => fail bad_sheet("its name is too long")
+      :unprintable => fail bad_sheet("its name has a control character")
+    }
+  }
+}
+
+fn find_reference(lines: [[u8]]) -> Reference {
+  line = find_line(lines, "the pitch", each => each.starts_with("A4 = "))
+    else fail bad_sheet("it has no pitch")
+  (hertz, some(_)) =
+    line.trim_prefix("A4 = ").cut_text("Hz") else fail bad_sheet("it has no pitch in Hz")
+  read_reference(hertz) else fail bad_sheet("its pitch isn't 100 to 1000 Hz, with up to 3 decimals")
+}
+
+// As in "Leftover -21.51¢ (-11/12 P) goes to G♯–E♭, which is 21.51¢ narrow."
+fn find_leftover(lines: [[u8]]) -> (Commas, Note) {
+  line = find_line(lines, "the leftover", each => each.starts_with("Leftover "))
+    else fail bad_sheet("it has no leftover")
+  (commas, some(rest)) =
+    (line.cut('(').1 else "").cut(')') else fail bad_sheet("it has no leftover in commas")
+  leftover = read_fractions(if commas == "none" { "0" } else { commas })
+    else fail bad_sheet("its leftover isn't an amount that the keys can make")
+  fifth_name = rest.trim_prefix(" goes to ").cut(',').0
+  absorber = Note.all.first_where(root => root.fifth_name() == fifth_name)
+    else fail bad_sheet("it doesn't say which fifth has the leftover")
+  (leftover, absorber)
+}
+
+fn find_fifth(lines: [[u8]], root: Note) -> Commas {
+  name = root.fifth_name()
+  line = find_line(lines, name, each => is_row(each, root))
+    else fail bad_sheet("it has no row for {name}")
+
+  // The commas come after the fifth's name, and end with the last S or P, or else are a plain 0.
+  words = line.cut_text(name).1?.words().list() else panic("a row has its fifth's name")
+  last = words.find_last_where(word => word == "S" or word == "P") else 0
+  read_fractions(words.first_items(last + 1).join(" "))
+    else fail bad_sheet("its {name} isn't an amount that the keys can make")
+}
