@@ -10,8 +10,8 @@ import ./app { App }
 import ./sheet_file
 import ./view
 
-// Nothing else touches a file, so the claims on this function hold for the whole program.
-claim never uses files except [sheet_file.save]
+// Nothing else touches a file, so the claims on these functions hold for the whole program.
+claim never uses files except [sheet_file.save, sheet_file.list, sheet_file.open]
 
 // Works out a harpsichord temperament on the whole terminal. The keys are listed on the screen.
 data Options is cli.Cli {}

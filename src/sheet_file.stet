@@ -1,5 +1,42 @@
-// Where sheets are saved: in the working folder, each under a name of its own.
+// Where sheets are saved and found: in the working folder, each under a name of its own.
 import io
+import ./sheet_reader { BadSheet, read_sheet }
+import ./tuning { Tuning }
+
+// A sheet in the folder. `number` is as its file's name spells it, and `tuning` is none if it can't
+// be opened.
+pub data Listed { number: Text, tuning: Tuning? }
+
+pub fn file_name(number: Str) -> Text { "tuning-sheet-{number}.txt" }
+
+fn number_in(name: Str) -> Text? {
+  number = try (try name.strip_prefix("tuning-sheet-")).strip_suffix(".txt")
+  if number.is_empty() or not number.bytes.all(byte => byte.is_digit()) { return none }
+  Text(number)
+}
+
+// Every sheet in the folder, highest number first.
+pub fn list() -> List<Listed> {
+  claim never uses files except [io.list_names, open]
+
+  var numbers = io.list_names(".").filter_map(name => number_in(name))
+
+  // They're compared as digits, since a number may be too large for an Int.
+  numbers.sort_by(number => (number.trim_start_chars("0").size, number.trim_start_chars("0")))
+  numbers.reversed().map(number => Listed { number, tuning: open(number) catch _ { none } })
+}
+
+// The tuning on the sheet with this number. A Folder won't follow a link, or wait on a pipe.
+pub fn open(number: Str) -> Tuning {
+  claim never uses files except [io.Folder.open_to_read, io.Folder.read]
+  claim before io.Folder.read(_, name, _) { name == file_name(number) }
+
+  bytes = io.Folder.open_to_read(".").read(file_name(number)) catch e {
+    fail BadSheet { reason: "it can't be read ({e.reason})" }
+  }
+
+  read_sheet(bytes)
+}
 
 // Saves the sheet under the first free name, and returns that name.
 pub fn save(sheet: Str) -> Text {
@@ -13,7 +50,7 @@ pub fn save(sheet: Str) -> Text {
   var number = 0
   loop {
     number += 1
-    name = "tuning-sheet-{number}.txt"
+    name = file_name("{number}")
 
     // Looking is far quicker than a save that's refused, but another run may still get in first.
     if io.exists("./{name}") { continue }

@@ -1,5 +1,7 @@
+import file_details
 import system { FakeDisk }
 import tasks
+import ./old_sheet { old_sheet }
 
 with Fs, Disk, FileInfo, FileControl = FakeDisk.new()
 
@@ -21,4 +23,53 @@ test "sheets that are saved at the same moment each get a file" {
   sheets = ["pure", "equal", "meantone"]
   names = simulate(only: [], () => tasks.map(sheets, sheet => save(sheet)))
   for index, name in names { expect io.read_text("./{name}") == sheets[index] }
+}
+
+test "only sheets are listed, by their numbers, highest first" {
+  huge = "9".repeat(30)
+  for number in ["2", "9", "10", "007", huge, "", "old", "-3", "+3", "3 copy"] {
+    Fs.files[file_name(number)] = copy old_sheet.bytes
+  }
+
+  for name in ["notes.txt", "tuning-sheet-4.txt.bak", "old/tuning-sheet-5.txt"] {
+    Fs.files[name] = copy old_sheet.bytes
+  }
+
+  expect list().map(sheet => sheet.number) == [huge, "10", "9", "007", "2"]
+  expect list().all(sheet => sheet.tuning == read_sheet(old_sheet))
+}
+
+test "a folder, a link and a file that's denied are listed, and can't be opened" {
+  for name in ["notes.txt", file_name("1"), file_name("4")] { io.save("./{name}", old_sheet) }
+  io.make_folders("./tuning-sheet-2.txt")
+  file_details.make_symlink("notes.txt", "./tuning-sheet-3.txt")
+  Fs.denied = [file_name("4")]
+  expect list().map(sheet => sheet.tuning is not none) == [false, false, false, true]
+  reasons = ["2", "3", "4", "5"].map(number => "{open(number).title()}" catch e { e.reason })
+  expect reasons == [
+    "it can't be read (it's a folder)",
+    "it can't be read (it's a symbolic link, which isn't followed)",
+    "it can't be read (access is denied)",
+    "it can't be read (no such file or folder)",
+  ]
+}
+
+test "whatever the disk does, listing and opening change no file, and give no wrong tuning" {
+  io.save("./tuning-sheet-1.txt", old_sheet)
+  io.save("./tuning-sheet-2.txt", "spoiled")
+  (files, changes) = (copy Fs.files, Fs.changes_tried)
+  sheets = simulate(() => list() catch _ { [] })
+  expect sheets.all(sheet => {
+    sheet.tuning is none or (sheet.number == "1" and sheet.tuning == read_sheet(old_sheet))
+  })
+
+  expect Fs.files == files and Fs.changes_tried == changes
+}
+
+test "a sheet that another run is saving is listed whole, or not at all" {
+  _ = simulate(only: [], () => tasks.map([true, false, true, false], is_saving => {
+    if is_saving { _ = save(old_sheet) }
+    expect list().all(sheet => sheet.tuning == read_sheet(old_sheet))
+    true
+  }))
 }
