@@ -2,6 +2,7 @@
 import ./commas { Commas }
 import ./names { read_name }
 import ./notes { Note }
+import ./picker { Picker }
 import ./step { Step }
 import ./temperament { Preset, Temperament, is_allowed, max_commas }
 import ./tuning { Reference, Tuning, read_reference }
@@ -15,8 +16,8 @@ pub type Notice = done(Text) | refused(Text) | quit_question(Text)
 // What the tuner can be asked to type.
 pub type Subject = reference | name
 
-// What the keys go to: the fifths, or an answer that's being typed.
-pub type Mode = bench | asking(Subject, Text)
+// What the keys go to: the fifths, an answer that's being typed, or the list of things to open.
+pub type Mode = bench | asking(Subject, Text) | picking(Picker)
 
 pub data App {
   tuning: Tuning,

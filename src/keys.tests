@@ -22,6 +22,9 @@ table Press   | keys: Str {
   all_pure    | "p"
   equal       | "e"
   meantone    | "m"
+  kirnberger  | "oj\r"
+  young       | "ojjj\r"
+  list_closed | "oj\x1b"
   pitch_440   | "r440\r"
   pitch_392   | "r392.5\r"
   pitch_kept  | "r0\r\x1b"
@@ -121,12 +124,14 @@ fn Bench.press(edit self, press: Press) {
     :all_pure => work = Work { settings: [Amount {}; 12], reference: work.reference }
     :equal => work = Work { settings: [Amount { p: -70 }; 12], reference: work.reference }
     :meantone => work = Work { settings: [Amount { s: -210 }; 12], reference: work.reference }
+    :kirnberger => work = Work { settings: starts()[4].1, reference: work.reference }
+    :young => work = Work { settings: starts()[6].1, reference: work.reference }
     :pitch_440 => work.reference = "440"
     :pitch_392 => work.reference = "392.5"
     :name => work.name = "Mine"
     :other_name => work.name = "pequeño"
     :no_name => work.name = ""
-    :pitch_kept | :name_kept | :failed_save => {}
+    :pitch_kept | :name_kept | :list_closed | :failed_save => {}
     :save => {
       @on_sheets.push(work)
       for edit before in @earlier { before.is_lost = false }
@@ -142,7 +147,7 @@ fn Bench.press(edit self, press: Press) {
   }
 
   if work.settings.any(setting => setting.p.abs() > 4200 or setting.s.abs() > 4200) { return }
-  is_lost = press is :all_pure | :equal | :meantone and @is_unsaved()
+  is_lost = press is :all_pure | :equal | :meantone | :kirnberger | :young and @is_unsaved()
   if work != @work {
     @earlier.push(Earlier { work: replace(edit @work, work), is_lost })
   }

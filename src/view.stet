@@ -5,6 +5,8 @@ import ./app { App, Subject }
 import ./circle_table { absorber_mark }
 import ./pair { Pair }
 import ./palette { fifth_style }
+import ./picker { Picker }
+import ./picker_table
 import ./sheet
 import ./sheet_file
 import ./temperament { Temperament }
@@ -41,9 +43,12 @@ const key_hints: List<(Str, Str)> = [
   ("r", "reference pitch"),
   ("n", "name"),
   ("u", "undo"),
-  ("s", "save sheet"),
+  ("s", "save"),
+  ("o", "open"),
   ("q", "quit"),
 ]
+
+const picker_hints: List<(Str, Str)> = [("↑↓", "pick"), ("Enter", "open"), ("Esc", "close")]
 
 pub fn show(edit app: App) {
   title_line(app.tuning)
@@ -52,6 +57,11 @@ pub fn show(edit app: App) {
   // The rest gets only the room that the leftover doesn't need. None of it may be a dialog or an
   // overlay, since those float and could cover the leftover.
   ui.with_size((columns, rows) => {
+    if app.mode is :picking(picker) {
+      picker_and_help(app, picker, columns, rows)
+      return
+    }
+
     partials = partials_text(app)
     trimming_rows = 2 + wrapped_rows(partials, columns)
     is_roomy = rows >= roomy_rows and trimming_rows <= rows / 2
@@ -75,7 +85,7 @@ pub fn show(edit app: App) {
 
   ui.intercept_keys(event => {
     :key(key, :plain) = event else return false
-    press(edit app, key)
+    if app.mode is :bench { press(edit app, key) } else { press_in_picker(edit app, key) }
     true
   })
 }
@@ -132,8 +142,33 @@ fn press(edit app: App, key: Key) {
     :char('n') => app.mode = :asking(:name, "")
     :char('u') => app.undo()
     :char('s') => save_sheet(edit app)
+    :char('o') => show_picker(edit app)
     :char('q') if was_asked => ui.quit()
     :char('q') => ask_or_quit(edit app)
+    else => {}
+  }
+}
+
+fn show_picker(edit app: App) {
+  sheets = sheet_file.list() catch e {
+    app.notice = :refused("Can't list the sheets: {e.reason}.")
+    []
+  }
+
+  app.mode = :picking(Picker.new(sheets))
+}
+
+fn press_in_picker(edit app: App, key: Key) {
+  app.notice = none
+  :picking(picker) = edit app.mode else return
+  match key {
+    :up | :char('k') => picker.move_selection(-1)
+    :down | :char('j') => picker.move_selection(1)
+    :escape => app.return_to_bench()
+    :enter => if picker.choice() is :start(preset) {
+      app.return_to_bench()
+      app.start_from(preset)
+    }
     else => {}
   }
 }
@@ -212,6 +247,14 @@ fn partials_text(app: App) -> Text {
 
 fn wrapped_rows(text: Str, columns: Size) -> Size { tui.wrap([Run { text }], columns).size }
 
+fn picker_and_help(app: App, picker: Picker, columns: Size, rows: Size) {
+  is_roomy = rows >= roomy_rows
+  if is_roomy { ui.separator() }
+  picker_table.show(picker)
+  if is_roomy { ui.separator() }
+  status_and_help(app, columns, if is_roomy { rows - 2 } else { rows }, rows)
+}
+
 // These share `rows` with the table, which gets whatever they leave.
 fn status_and_help(app: App, columns: Size, rows: Size, max_help_rows: Size) {
   Run { text, style, .. } = status(app)
@@ -223,11 +266,15 @@ fn status_and_help(app: App, columns: Size, rows: Size, max_help_rows: Size) {
 
   // The list of keys comes last, after the table's titles too.
   help_rows = (rows - status_rows - 2).clamp(0, max_help_rows)
-  ui.column(height: :at_most(help_rows), () => key_help())
+  hints = if app.mode is :picking(_) { picker_hints } else { key_hints }
+  ui.column(height: :at_most(help_rows), () => key_help(hints))
 }
 
 fn status(app: App) -> Run {
   match app.notice {
+    none if app.mode is :picking(picker) => Run {
+      text: "Open: row {picker.selected + 1} of {picker.choices.size}",
+    }
     none => Run { text: "Step: {app.step.title()}, {app.step.amount().cents().to_fixed(2)}¢" }
     some(:done(message)) => Run { text: message, style: Style { color: :green } }
     some(:refused(message) | :quit_question(message)) => Run { text: message, style: refusal_style }
@@ -235,9 +282,9 @@ fn status(app: App) -> Run {
 }
 
 // The spaces inside a hint don't break, so a key stays on the same line as its meaning.
-fn key_help() {
+fn key_help(hints: [(Str, Str)]) {
   var runs = List<Run>()
-  for (keys, meaning) in key_hints {
+  for (keys, meaning) in hints {
     runs.push(Run { text: keys.replace(" ", "\u{a0}"), style: Style { bold: true } })
     runs.push(Run { text: " {meaning}".replace(" ", "\u{a0}") + "  ", style: Style { dim: true } })
   }

@@ -209,7 +209,7 @@ test "the pointer marks the selected fifth alone, for a terminal with no highlig
 test "the list of keys is whole at 80 by 24, and says what each key does" {
   expect screen_after("").replace("\u{a0}", " ").lines().last_items(2) == [
     "↑↓ pick  ← narrow  → widen  0 pure  a absorb here  [ ] step  c comma  p all pure",
-    "e equal  m meantone  r reference pitch  n name  u undo  s save sheet  q quit",
+    "e equal  m meantone  r reference pitch  n name  u undo  s save  o open  q quit",
   ]
 }
 
