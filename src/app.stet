@@ -19,15 +19,17 @@ pub type Subject = reference | name
 // What the keys go to: the fifths, an answer that's being typed, or the list of things to open.
 pub type Mode = bench | asking(Subject, Text) | picking(Picker)
 
+// Unsaved work that a starting point or a sheet has replaced, and where it is in the history.
+pub data Replaced { temperament: Temperament, at: Size }
+
 pub data App {
   tuning: Tuning,
   // The tunings to go back to, the latest last.
   history: List<Tuning> = [],
-  // The temperament of each sheet that has been saved in this run.
+  // The temperament of each sheet that has been saved or opened in this run.
   on_sheets: List<Temperament> = [],
-  // Where in the history to find the earliest unsaved work that a starting point has replaced since
-  // the last save. Undoing that one undoes any later ones too.
-  replaced_at: Size? = none,
+  // What has been replaced since the last save, unless it's been brought back or found on a sheet.
+  replaced: List<Replaced> = [],
   // The root of the fifth that the keys act on.
   selected: Note = :c,
   step: Step,
@@ -58,6 +60,13 @@ spec fn App.can_set_selected(self) -> Bool { @selected != @tuning.temperament.ab
 // Whether the tuner gets a refusal, and the tuning is as it was, with nothing new to undo.
 pub spec fn App.has_refused(self, before: App) -> Bool {
   @notice is some(:refused(_)) and @tuning == before.tuning and @history == before.history
+}
+
+// Whether the work that was on the bench is one u away, and is marked as replaced after `others`.
+pub spec fn App.has_marked(self, before: App, others: [Replaced]) -> Bool {
+  @history == before.history + [before.tuning]
+    and @replaced
+      == others + [Replaced { temperament: before.tuning.temperament, at: before.history.size }]
 }
 
 // Whether the selected fifth has moved by one step, up if `sign` is 1 and down if it's -1. If
@@ -126,9 +135,26 @@ pub fn App.start_from(edit self, preset: Preset) {
   claim @tuning.temperament == Temperament.new(preset) and @tuning.temperament.absorber == :g_sharp
   claim @tuning.reference == old @tuning.reference and @step == old @step and @tuning.name is none
 
-  if @has_unsaved_work() and @replaced_at is none { @replaced_at = @history.size }
-  @retune(Tuning { temperament: Temperament.new(preset), reference: @tuning.reference })
+  @replace_tuning(Tuning { temperament: Temperament.new(preset), reference: @tuning.reference })
   @notice = :done("Started from {preset.title}.")
+}
+
+// Puts the tuning from a sheet on the bench.
+pub fn App.open(edit self, file_name: Str, tuning: Tuning) {
+  // This comes first, since work that's on this very sheet isn't lost by opening it.
+  @on_sheets.push(tuning.temperament)
+  @replaced.retain(work => work.temperament != tuning.temperament)
+
+  @replace_tuning(tuning)
+  @notice = :done("Opened {file_name}.")
+}
+
+fn App.replace_tuning(edit self, tuning: Tuning) {
+  if @has_unsaved_work() {
+    @replaced.push(Replaced { temperament: @tuning.temperament, at: @history.size })
+  }
+
+  @retune(tuning)
 }
 
 // An answer that's refused is left as it is, to be corrected.
@@ -169,7 +195,7 @@ pub fn App.undo(edit self) {
     none => @notice = :refused("There's nothing to undo.")
   }
 
-  if @replaced_at == @history.size { @replaced_at = none }
+  @replaced.retain(work => work.at < @history.size)
 }
 
 // Whether the temperament on the bench is neither on a sheet nor a starting point.

@@ -5,6 +5,7 @@ import extra/term_ui as ui
 import extra/tui { Frame }
 import ./app { App }
 import ./model
+import ./old_sheet { old_sheet }
 import ./view
 
 with Fs, Disk, FileInfo, FileControl = FakeDisk.new()
@@ -25,6 +26,8 @@ table Press   | keys: Str {
   kirnberger  | "oj\r"
   young       | "ojjj\r"
   list_closed | "oj\x1b"
+  newest      | "ojjjj\r"
+  oldest      | "ok\r"
   pitch_440   | "r440\r"
   pitch_392   | "r392.5\r"
   pitch_kept  | "r0\r\x1b"
@@ -53,15 +56,20 @@ fn Amount.cents(self) -> F64 {
 // What undo brings back. Fifths are numbered around the circle from C, so 8 is G♯–E♭.
 data Work { settings: [Amount; 12], absorber: Int = 8, reference: Text = "415", name: Text = "" }
 
-// `is_lost` marks unsaved work that a starting point has replaced since the last save.
+// `is_lost` marks unsaved work that a starting point or a sheet has replaced since the last save.
 data Earlier { work: Work, is_lost: Bool }
 
 // What the last key brought up.
 type Response = nothing | asks_about_this | asks_about_earlier | quits
 
+// The folder starts with this sheet from an earlier run.
+const first_sheet = Work { settings: tempered([0], Amount { p: -70 }), reference: "440" }
+
 data Bench {
   work: Work = Work { settings: [Amount {}; 12] },
   earlier: List<Earlier> = [],
+  // The sheets in the folder, oldest first, and those that were saved or opened in this run.
+  folder: List<Work> = [first_sheet],
   on_sheets: List<Work> = [],
   response: Response = :nothing,
   selected: Int = 0,
@@ -100,9 +108,9 @@ fn Work.title(self) -> Text {
   "Untitled"
 }
 
-fn Bench.is_unsaved(self) -> Bool {
+fn Bench.is_unsaved(self, work: Work) -> Bool {
   safe = starts().map(((_, settings)) => Work { settings }) + @on_sheets
-  not safe.any(work => work.settings == @work.settings and work.absorber == @work.absorber)
+  not safe.any(other => other.settings == work.settings and other.absorber == work.absorber)
 }
 
 fn Bench.press(edit self, press: Press) {
@@ -126,6 +134,10 @@ fn Bench.press(edit self, press: Press) {
     :meantone => work = Work { settings: [Amount { s: -210 }; 12], reference: work.reference }
     :kirnberger => work = Work { settings: starts()[4].1, reference: work.reference }
     :young => work = Work { settings: starts()[6].1, reference: work.reference }
+    :newest | :oldest => {
+      work = @folder[if press == :newest { @folder.size - 1 } else { 0 }]
+      @on_sheets.push(work)
+    }
     :pitch_440 => work.reference = "440"
     :pitch_392 => work.reference = "392.5"
     :name => work.name = "Mine"
@@ -133,12 +145,14 @@ fn Bench.press(edit self, press: Press) {
     :no_name => work.name = ""
     :pitch_kept | :name_kept | :list_closed | :failed_save => {}
     :save => {
+      @folder.push(work)
       @on_sheets.push(work)
       for edit before in @earlier { before.is_lost = false }
     }
-    :quit if not was_asked and @is_unsaved() => @response = :asks_about_this
-    :quit if not was_asked and @earlier.any(before => before.is_lost) =>
-      @response = :asks_about_earlier
+    :quit if not was_asked and @is_unsaved(@work) => @response = :asks_about_this
+    :quit
+      if not was_asked and @earlier.any(before => before.is_lost and @is_unsaved(before.work)) =>
+        @response = :asks_about_earlier
     :quit => @response = :quits
     :undo => {
       if @earlier.pop() is some(before) { @work = before.work }
@@ -147,7 +161,8 @@ fn Bench.press(edit self, press: Press) {
   }
 
   if work.settings.any(setting => setting.p.abs() > 4200 or setting.s.abs() > 4200) { return }
-  is_lost = press is :all_pure | :equal | :meantone | :kirnberger | :young and @is_unsaved()
+  is_lost = press is :all_pure | :equal | :meantone | :kirnberger | :young | :newest | :oldest
+    and @is_unsaved(@work)
   if work != @work {
     @earlier.push(Earlier { work: replace(edit @work, work), is_lost })
   }
@@ -178,6 +193,7 @@ fn shows_leftover(line: Str, work: Work) -> Bool {
 }
 
 fn expect_same_as_plain_bench(presses: [Press]) {
+  Fs.files["tuning-sheet-1.txt"] = copy old_sheet.bytes
   var app = App.new(), bench = Bench {}, session = ui.Session.new((100, 24))
   for press in presses {
     bench.press(press)
@@ -234,7 +250,18 @@ test "q asks just when the plain bench does, after every key" (presses: Presses)
 }
 
 // Among these few keys, work is often replaced twice, or saved and then undone.
-const work_presses = [Press.narrow, :widen, :all_pure, :equal, :undo, :undo, :save, :failed_save]
+const work_presses = [
+  Press.narrow,
+  :widen,
+  :all_pure,
+  :equal,
+  :undo,
+  :undo,
+  :save,
+  :failed_save,
+  :newest,
+  :oldest,
+]
 
 type Choices = List<u8> where it.size <= 30
 

@@ -102,3 +102,105 @@ test "a folder that can't be listed is reported, and the starting points still o
   expect run("o").style_of("Can't list") == Style { color: :red, bold: true }
   expect run("o\r").shows("Werckmeister III A4 = 415")
 }
+
+test "a sheet brings back its name, pitch, absorber and settings, and saves the same again" {
+  _ = run("r392\rmjajjj+n  Couperin à Paris \rs")
+  saved = io.read_text("./tuning-sheet-1.txt")
+  expect saved.lines()[1] == "Name: Couperin à Paris"
+  expect run("o").rows()[4] == "1 Couperin à Paris A4 = 392 Hz"
+
+  opened = run("ojjjj\r")
+  expect opened.shows("Couperin à Paris A4 = 392 Hz * Leftover +39.10¢ (+3 S -13/12 P) goes to G–D")
+  expect opened.shows("D4–G4 4th narrow 20.23")
+  expect opened.style_of("Opened tuning-sheet-1.txt.") == Style { color: :green }
+
+  moved = run_from(opened.app, "sjjja")
+  expect io.read_text("./tuning-sheet-2.txt") == saved
+  expect moved.shows("goes to A–E") and moved.shows("G–D -1/4 S -5.38 D4–G4 4th wide 3.26")
+  expect moved.shows("Couperin à Paris")
+    and run_from(moved.app, "uu").app.tuning == App.new().tuning
+}
+
+test "opening leaves the step and the selected fifth" {
+  put_sheet(1, old_sheet)
+  (before, after) = (run("c]]jjj").app, run("c]]jjjok\r").app)
+  expect after.step == before.step and after.selected == before.selected
+}
+
+test "a sheet from before there were names opens, also with Windows line endings and a note" {
+  put_sheet(1, each(Text(old_sheet), old_sheet.replace("\n", "\r\n") + "A4 = 442 Hz next time\r\n"))
+  opened = run("ojjjj\r")
+  expect opened.shows("Untitled A4 = 440 Hz * Leftover -21.51¢ (-11/12 P) goes to G♯–E♭")
+  expect opened.shows("C4–G4 5th narrow 0.88") and opened.app.tuning == run("r440\r-").app.tuning
+}
+
+test "a spoiled sheet is marked, and refused by name, and changes nothing" {
+  put_sheet(5, "")
+  put_sheet(4, old_sheet.cut_text("F4    348.05").0)
+  put_sheet(3, old_sheet.replace("-1/12 P", "-1/6 P"))
+  put_sheet(2, old_sheet.replace("440 Hz", "44 Hz"))
+  put_sheet(1, old_sheet)
+  (files, changes) = (copy Fs.files, Fs.changes_tried)
+  (number, reason) = each(
+    (5, "it has no pitch."),
+    (4, "it has no row for F–C."),
+    (3, "its fifths don't close the circle."),
+    (2, "its pitch isn't 100 to 1000 Hz, with up to 3 decimals."),
+  )
+  keys = "o" + "k".repeat(number)
+  expect run(keys).selected_row() == "> {number} can't be opened"
+
+  refused = run(keys + "\r")
+  expect refused.shows("Can't open tuning-sheet-{number}.txt: {reason}")
+  expect refused.style_of("Can't open") == Style { color: :red, bold: true }
+  expect refused.selected_row() == "> {number} can't be opened"
+  expect run(keys + "\r" + escape).app == App.new()
+  expect run(keys + "\r" + "j".repeat(number - 1) + "\r").shows("Untitled A4 = 440 Hz * Leftover")
+  expect Fs.files == files and Fs.changes_tried == changes
+}
+
+test "a refusal leaves the leftover and the selected row in view, down to a screen of 24 by 8" {
+  put_sheet(1, old_sheet.replace("440 Hz", "44 Hz"))
+  refused = run("mok\r", (each(24, 40, 80), each(8, 12, 22, 24)))
+  expect refused.shows(refused.app.tuning.temperament.leftover_text())
+  expect refused.selected_row().starts_with("> 1 ") and refused.shows("Can't open")
+}
+
+test "Enter opens what the file holds now" {
+  put_sheet(1, old_sheet)
+  listed = run("ok").app
+  io.remove("./tuning-sheet-1.txt")
+  refused = run_from(listed, "\r")
+  expect refused.shows("no such file") and refused.selected_row() == "> 1 can't be opened"
+  put_sheet(1, old_sheet.replace("440 Hz", "442 Hz"))
+  expect run_from(refused.app, "\r").app.tuning.reference == 442
+}
+
+test "a starting point's name on a sheet lasts only while it's that temperament" {
+  _ = run("ojj\rs")
+  expect io.read_text("./tuning-sheet-1.txt").lines()[1] == "Name: Vallotti"
+  expect run("ojjjj\r").shows("Bench Vallotti") and run("ojjjj\r-").shows("Bench Untitled")
+}
+
+test "a name that looks like a pitch is only a name" {
+  _ = run("-nA4 = 440 Hz\rs")
+  expect run("ojjjj\r" + each("", "n\ru")).shows("Bench A4 = 440 Hz A4 = 415 Hz")
+  expect run("ojjjj\rn\r").shows("Bench Untitled A4 = 415 Hz")
+}
+
+test "q asks if opening has replaced unsaved work, and u brings that back" {
+  (keys, fifth) = each(("-o\rq", "C–G -1/12 P"), ("-s-ojjjj\rq", "C–G -1/6 P"))
+  asked = run(keys)
+  expect not asked.has_quit and asked.shows("u goes back to it")
+  expect run_from(asked.app, "u").shows(fifth)
+}
+
+test "a temperament that's been opened isn't unsaved work, on the bench or replaced" {
+  expect run("-sojjjj\rq").has_quit
+  expect run(each("ok\rq", "ok\r-+q", "ok\req", "-ok\rq", "-eok\rq", "-r440\rok\ruq")).has_quit
+}
+
+test "opening a sheet isn't a save of any other work" {
+  put_sheet(1, old_sheet)
+  expect not run(each("--eok\rq", "-e-ok\rq", "--p-eok\rq", "-p--eok\rq", "ok\r-q")).has_quit
+}

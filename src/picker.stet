@@ -20,6 +20,9 @@ pub fn Picker.new(sheets: [Listed]) -> Picker {
 
 pub fn Picker.choice(self) -> Choice { @choices[@selected] }
 
+// The selected sheet has been read again, and may have changed since it was listed.
+pub fn Picker.update_selected(edit self, sheet: Listed) { @choices[@selected] = :sheet(sheet) }
+
 // Goes around, as the circle of fifths does.
 pub fn Picker.move_selection(edit self, count: Int) {
   @selected = (@selected + count).floor_mod(@choices.size)

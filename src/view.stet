@@ -8,7 +8,7 @@ import ./palette { fifth_style }
 import ./picker { Picker }
 import ./picker_table
 import ./sheet
-import ./sheet_file
+import ./sheet_file { Listed }
 import ./temperament { Temperament }
 import ./tuning { Tuning }
 
@@ -91,30 +91,23 @@ pub fn show(edit app: App) {
 }
 
 fn press(edit app: App, key: Key) {
-  spec is_at_risk = (old app).has_unsaved_work() or (old app).replaced_at is not none
+  spec is_at_risk = (old app).has_unsaved_work() or not (old app).replaced.is_empty()
   spec should_ask = is_at_risk and not (old app).notice is some(:quit_question(_))
 
   // Only q asks or quits. It asks once if any work would be lost, and otherwise it quits.
   claim (app.notice is some(:quit_question(_))) == (key is :char('q') and should_ask)
   claim (ui.quit called) == (key is :char('q') and not should_ask)
 
-  // Unsaved work is marked just when a starting point replaces it.
-  claim if (old app).replaced_at is none {
-    if key is :char('p' | 'e' | 'm') and (old app).has_unsaved_work() {
-      app.replaced_at == (old app).history.size
-        and app.history == (old app).history + [(old app).tuning]
-    } else {
-      app.replaced_at is none
-    }
-  }
-
-  // The mark stays until a sheet is saved, or u goes back to that work.
-  claim if (old app).replaced_at is some(at) {
-    if sheet_file.save returned _ or (key is :char('u') and app.history.size == at) {
-      app.replaced_at is none
-    } else {
-      app.replaced_at == at
-    }
+  // Unsaved work is marked just when a starting point replaces it. The mark stays until a sheet is
+  // saved, or u goes back to that work.
+  claim if key is :char('p' | 'e' | 'm') and (old app).has_unsaved_work() {
+    app.has_marked(old app, (old app).replaced)
+  } else if sheet_file.save returned _ {
+    app.replaced.is_empty()
+  } else if key is :char('u') {
+    app.replaced == (old app).replaced.filter(work => work.at < app.history.size)
+  } else {
+    app.replaced == (old app).replaced
   }
 
   // Only a starting point or a sheet that was saved is reported as done, and no refused key changes
@@ -165,18 +158,33 @@ fn press_in_picker(edit app: App, key: Key) {
     :up | :char('k') => picker.move_selection(-1)
     :down | :char('j') => picker.move_selection(1)
     :escape => app.return_to_bench()
-    :enter => if picker.choice() is :start(preset) {
-      app.return_to_bench()
-      app.start_from(preset)
+    :enter => match picker.choice() {
+      :start(preset) => {
+        app.return_to_bench()
+        app.start_from(preset)
+      }
+      :sheet(listed) => open_sheet(edit app, listed.number)
     }
     else => {}
   }
 }
 
+fn open_sheet(edit app: App, number: Str) {
+  name = sheet_file.file_name(number)
+  tuning = sheet_file.open(number) catch e {
+    app.notice = :refused("Can't open {name}: {e.reason}.")
+    if edit app.mode is :picking(picker) { picker.update_selected(Listed { number, tuning: none }) }
+    return
+  }
+
+  app.return_to_bench()
+  app.open(name, tuning)
+}
+
 fn ask_or_quit(edit app: App) {
   if app.has_unsaved_work() {
     app.notice = :quit_question("This isn't saved. Press s to save a sheet, or q again to quit.")
-  } else if app.replaced_at is not none {
+  } else if not app.replaced.is_empty() {
     app.notice = :quit_question("Earlier work isn't saved: u goes back to it, and q again quits.")
   } else {
     ui.quit()
@@ -201,7 +209,7 @@ fn save_sheet(edit app: App) {
   }
 
   app.on_sheets.push(app.tuning.temperament)
-  app.replaced_at = none
+  app.replaced.clear()
   app.notice = :done("Saved the sheet as {name}.")
 }
 

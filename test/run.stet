@@ -56,6 +56,27 @@ fn main() {
   wait_for(terminal, edit screen, "(-52 S -56 P)")
   terminal.add("s".bytes)
   wait_for(terminal, edit screen, "Saved the sheet as tuning-sheet-2.txt.")
+
+  // The list has a thousand more sheets, and appears within about a second.
+  saved = io.read_text("tuning-sheet-2.txt")
+  for number in 3..=1002 {
+    copy_text = saved.replace("Name: Untitled", "Name: Copy {number}")
+    io.save("./tuning-sheet-{number}.txt", copy_text, durable: false)
+  }
+
+  start = Clock.monotonic()
+  terminal.add("o".bytes)
+  wait_for(terminal, edit screen, "1002  Copy 1002")
+  if Clock.monotonic() - start > 1s { panic("the list was slow to appear") }
+  terminal.add("k\r".bytes)
+  wait_for(terminal, edit screen, "Opened tuning-sheet-1.txt.")
+  wait_for(terminal, edit screen, "Leftover +41.06¢")
+
+  // The sheet at the limits opens, and is saved again as it was.
+  terminal.add("ojjjj\rn\rs".bytes)
+  wait_for(terminal, edit screen, "Saved the sheet as tuning-sheet-1003.txt.")
+  if io.read_text("tuning-sheet-1003.txt") != saved { panic("it opened as another tuning") }
+
   terminal.add("-eq".bytes)
   wait_for(terminal, edit screen, "Earlier work isn't saved")
   terminal.add("q".bytes)
