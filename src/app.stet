@@ -141,6 +141,10 @@ pub fn App.start_from(edit self, preset: Preset) {
 
 // Puts the tuning from a sheet on the bench.
 pub fn App.open(edit self, file_name: Str, tuning: Tuning) {
+  // All of it comes back, and the step and the selected fifth stay.
+  claim @tuning == tuning and @step == old @step and @selected == old @selected
+  claim @history == if tuning == old @tuning { old @history } else { old @history + [old @tuning] }
+
   // This comes first, since work that's on this very sheet isn't lost by opening it.
   @on_sheets.push(tuning.temperament)
   @replaced.retain(work => work.temperament != tuning.temperament)
@@ -162,6 +166,13 @@ pub fn App.enter_answer(edit self) {
   claim if (old @mode) is :asking(:reference, text) and read_reference(text) is none {
     @has_refused(old self) and @mode == old @mode
   }
+
+  // An answer that's refused changes nothing, and none ever changes the temperament.
+  claim if @notice is some(:refused(_)) and (old @mode) is :asking(_, _) {
+    @has_refused(old self) and @mode == old @mode
+  }
+
+  claim @tuning.temperament == old @tuning.temperament and @replaced == old @replaced
 
   :asking(subject, typed) = @mode else return
   var changed = copy @tuning

@@ -9,6 +9,7 @@ const max_characters = 30
 
 // A name that the tuner has given. Only `read_name` makes one.
 pub type Name { pub readonly text: Text }
+  claim @text != untitled and every preset: Preset { @text != preset.title }
 
 pub table BadName | message: Str {
   too_long        | "A name can have up to 30 characters."

@@ -61,6 +61,12 @@ pub fn Temperament.from_fifths(
   absorber: Note,
   leftover: Commas,
 ) -> Temperament {
+  claim if succeeds {
+    result.absorber == absorber
+      and result.leftover() == leftover
+      and every root: Note { result.fifth(root) == fifths[Int(root)] }
+  }
+
   var settings = fifths
   settings[Int(absorber)] =
     fifths[Int(absorber)].checked_minus(leftover) else fail BadFifths.past_limit
@@ -68,6 +74,14 @@ pub fn Temperament.from_fifths(
   temperament = Temperament { settings, absorber }
   if temperament.leftover() != leftover { fail BadFifths.not_closed }
   temperament
+}
+
+// What a sheet gives of any temperament is never refused, and is enough to bring back all twelve of
+// its own settings, the absorber's too.
+pub fn Temperament.survives_a_sheet(self) -> Bool {
+  claim succeeds and result
+
+  Temperament.from_fifths(@fifths(), @absorber, @leftover()) == self
 }
 
 fn is_within_limit(setting: Commas) -> Bool {

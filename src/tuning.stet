@@ -5,7 +5,7 @@ import ./names { Name, default_name }
 import ./notes { Note }
 import ./pair { Pair }
 import ./precise
-import ./temperament { Temperament }
+import ./temperament { Preset, Temperament }
 
 pub type Hertz = Decimal(3)
 
@@ -24,6 +24,12 @@ pub data Beat { tuning: Tuning, pair: Pair, low_partial: F64, high_partial: F64,
 
 // The name that it goes by, on the screen and on a sheet.
 pub fn Tuning.title(self) -> Text {
+  // It goes by a starting point's name just when it's exactly that one, and the tuner hasn't named
+  // it.
+  claim every preset: Preset {
+    (result == preset.title) == (@name is none and @temperament == Temperament.new(preset))
+  }
+
   name = @name else return default_name(@temperament)
   name.text
 }

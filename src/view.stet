@@ -152,6 +152,30 @@ fn show_picker(edit app: App) {
 }
 
 fn press_in_picker(edit app: App, key: Key) {
+  spec before = old app
+
+  // Unless something is reported as opened, the bench is as it was. A refusal leaves the list open.
+  claim app.step == before.step and app.selected == before.selected
+  claim if not app.notice is some(:done(_)) {
+    app.tuning == before.tuning
+      and app.history == before.history
+      and app.replaced == before.replaced
+      and app.on_sheets == before.on_sheets
+  }
+
+  claim if app.notice is some(:refused(_)) { app.mode is :picking(_) }
+
+  // Unsaved work that's replaced is marked, and earlier marks stay, but for the sheet's own work.
+  claim if app.notice is some(:done(_)) {
+    spec others = before.replaced.filter(work => work.temperament != app.tuning.temperament)
+    spec kept = if sheet_file.open returned _ { others } else { before.replaced }
+    if before.has_unsaved_work() and app.tuning.temperament != before.tuning.temperament {
+      app.has_marked(before, kept)
+    } else {
+      app.replaced == kept
+    }
+  }
+
   app.notice = none
   :picking(picker) = edit app.mode else return
   match key {
@@ -170,6 +194,13 @@ fn press_in_picker(edit app: App, key: Key) {
 }
 
 fn open_sheet(edit app: App, number: Str) {
+  // It's reported as done only if the sheet was read, and then that's the tuning on the bench.
+  claim if sheet_file.open returned _ {
+    app.notice is some(:done(_)) and any sheet_file.open(_) returned found { app.tuning == found }
+  } else {
+    app.has_refused(old app)
+  }
+
   name = sheet_file.file_name(number)
   tuning = sheet_file.open(number) catch e {
     app.notice = :refused("Can't open {name}: {e.reason}.")
