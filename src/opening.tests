@@ -70,6 +70,11 @@ test "the list has the starting points, then the sheets from the highest number,
   ]
 }
 
+test "a row's pitch stays in view beside a long name" {
+  _ = run("n{each("é", "調").repeat(30)}\rr999.999\rs")
+  expect run("ok", (each(44, 80), 24)).selected_row().ends_with(" A4 = 999.999 Hz")
+}
+
 test "the list is read afresh, and starts on its first row" {
   rows = run("ojj{escape}so").rows()
   expect rows[0] == "> Werckmeister III" and rows[4] == "1 pure fifths A4 = 415 Hz"

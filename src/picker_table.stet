@@ -22,19 +22,24 @@ fn cells(choice: Choice) -> Cells {
 
 // Enough for everyday values, so that the columns hold still as the list scrolls.
 const min_number_width = 4
-const min_name_width = 30
+const usual_name_width = 30
+
+// A name is cut short to make room for the pitch, but no further than this.
+const min_name_width = 16
 
 // The rows scroll with the selection.
 pub fn show(picker: Picker) {
-  ui.with_size((_, height) => {
+  ui.with_size((width, height) => {
     count = picker.choices.size
     shown = min(height, count)
     first = (picker.selected - shown / 2).clamp(0, count - shown)
     for at in first..first + shown {
       Cells { number, name, pitch, style } = cells(picker.choices[at])
       pointer = if at == picker.selected { ">" } else { " " }
-      columns = [number.pad_start(min_number_width), unicode.pad_end(name, min_name_width), pitch]
-      line = "{pointer} {columns.join("  ")}"
+      (left, right) = ("{pointer} {number.pad_start(min_number_width)}  ", "  {pitch}")
+      room = max(width - left.size - right.size, min_name_width)
+      name_width = min(max(tui.display_width(name), usual_name_width), room)
+      line = left + unicode.fit(name, name_width) + right
       ui.label(line.trim_end(), Style { ..style, reverse: at == picker.selected })
     }
   })
