@@ -3,7 +3,6 @@
 // Twelve pure fifths overshoot seven octaves by a Pythagorean comma, so the circle closes when
 // their tempering adds up to minus that comma. Each fifth has a setting of its own, and whatever
 // the settings leave over is added to one of them, the absorber.
-import arrays
 import ./commas { Commas, parts_per_comma }
 import ./notes { Note }
 
@@ -48,7 +47,8 @@ pub type CantSet = is_absorber | past_limit
 
 // The leftover starts on G♯–E♭, where the wolf usually lives.
 pub fn Temperament.new(preset: Preset) -> Temperament {
-  settings = arrays.map(Note.all, root => starting_setting(preset, root))
+  var settings = [Commas {}; 12]
+  for root in Note.all { settings[Int(root)] = starting_setting(preset, root) }
   Temperament { settings, absorber: :g_sharp }
 }
 
