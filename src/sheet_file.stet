@@ -29,7 +29,7 @@ pub fn list() -> List<Listed> {
 // The tuning on the sheet with this number. A Folder won't follow a link, or wait on a pipe.
 pub fn open(number: Str) -> Tuning {
   claim never uses files except [io.Folder.open_to_read, io.Folder.read]
-  claim before io.Folder.read(_, name, _) { name == file_name(number) }
+  claim before io.Folder.read(_, name, _) { name == "tuning-sheet-{number}.txt" }
 
   bytes = io.Folder.open_to_read(".").read(file_name(number)) catch e {
     fail BadSheet { reason: "it can't be read ({e.reason})" }

@@ -201,6 +201,9 @@ fn open_sheet(edit app: App, number: Str) {
     app.has_refused(old app)
   }
 
+  // One u undoes it all.
+  claim app.tuning == old app.tuning or app.history == old app.history + [old app.tuning]
+
   name = sheet_file.file_name(number)
   tuning = sheet_file.open(number) catch e {
     app.notice = :refused("Can't open {name}: {e.reason}.")
