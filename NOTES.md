@@ -1,7 +1,9 @@
 # Notes
 
 ## Open questions
-None.
+- Should a very wide name get a row of its own with a C fork? Thirty Chinese characters take 60
+  columns, which leaves no room for both pitches at 80. For now the top row keeps both pitches and
+  cuts such a name short. Thirty Latin letters always fit, and the sheet has any name whole.
 
 ## Rules that must always hold
 1. The circle always closes: my twelve fifths make exactly seven octaves.
@@ -22,6 +24,8 @@ None.
     that it was saved from.
 11. Listing and opening never change a file, and a refused sheet leaves the bench as it was.
 12. No temperament goes by the name of a starting point that it isn't.
+13. With a C fork, no change to the temperament moves C.
+14. With either fork, a sheet has me tune each other note once, from one that's already in tune.
 
 ## Other rules
 - The middle octave is C4 to B4, from middle C up.
@@ -40,9 +44,15 @@ None.
 - A beat rate that's exactly halfway between two figures is rounded up.
 - Only an exactly pure pair is called pure. One that's off by too little to show still says which
   way.
-- The reference pitch is asked for at the foot of the screen, in place of the list of keys. Anything
-  but a pitch in range is left there to be corrected, with a refusal that gives the range.
-- The sheet tunes outward from A4 both ways, and the absorber's pair is only a check.
+- The reference pitch is a fork, A4 or C5, and its figure. Changing forks is a change of pitch, even
+  at the same figure. The limit is on that figure, so the A4 that follows from a C fork has none.
+- The reference pitch is asked for at the foot of the screen, in place of the list of keys, and the
+  question shows how to type both forks. Anything but a pitch in range is left there to be
+  corrected, with a refusal that gives the range.
+- With a C fork, A4 always has two decimals. If it's exactly halfway between two figures it's
+  rounded up, as is each note in that sheet's last table.
+- The sheet tunes outward from A4, or from C4 with a C fork: up the circle as far as the absorber,
+  and then down. The absorber's pair is only a check.
 - `q` asks once if the temperament is neither a starting point nor one that I've saved or opened at
   any time in this run. A change of reference pitch or of name alone doesn't make it ask, and Ctrl-C
   never asks.
@@ -60,11 +70,13 @@ None.
 - If the top row is short of room, the program's title gives way first, and then the name.
 - The list that `o` shows takes the place of the fifths, below the leftover. It goes around from its
   last row to its first, and ignores the bench's other keys. If the folder can't be listed, it says
-  so, and still has the starting points.
+  so, and still has the starting points. A sheet's row gives the pitch of its fork alone.
 - Enter reads a sheet again, so it opens what the file holds now. Opening leaves the step and the
   selected fifth, is reported as done, and takes one `u` to undo.
 - Only a sheet's name, pitch, leftover with its fifth, and twelve fifths' commas count. Line endings
   don't, nor does anything after the last table's F–C row.
+- A sheet's pitch is on its "Fork:" line, which has to give C5, and then its "A4 = " line doesn't
+  count. A sheet with no such line opens with an A fork, whichever fork was on the bench.
 - A sheet can't be opened if it can't be read, lacks any of those but the name, gives one twice, has
   something that the keys would refuse or couldn't make, or has fifths that don't close the circle.
   Nor can a link, which might lead to some other file. Each is listed and marked, and Enter refuses
