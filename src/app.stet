@@ -3,12 +3,13 @@ import ./commas { Commas }
 import ./names { read_name }
 import ./notes { Note }
 import ./picker { Picker }
+import ./reference { Reference, read_reference }
 import ./step { Step }
 import ./temperament { Preset, Temperament, is_allowed, max_commas }
-import ./tuning { Reference, Tuning, read_reference }
+import ./tuning { Tuning }
 
 // The usual pitch for baroque music.
-const first_reference: Reference = 415
+const first_reference = Reference.a4(415)
 
 // What the tuner is told about the last key.
 pub type Notice = done(Text) | refused(Text) | quit_question(Text)

@@ -1,6 +1,7 @@
 // Reads the table back off a screen, and compares every cell and its color with the plain model.
 import extra/tui { Color }
 import ./model { Edit }
+import ./reference { Reference }
 import ./temperament { Preset, Temperament }
 
 data Word { text: Text, color: Color }
@@ -10,7 +11,7 @@ data Row { fifth: List<Word>, third: List<Word>, bar: Word? }
 
 // The lines of the table, with its titles first.
 fn draw(temperament: Temperament, columns: Int) -> List<List<Word>> {
-  app = App { ..App.new(), tuning: Tuning { temperament, reference: 415 } }
+  app = App { ..App.new(), tuning: Tuning { temperament, reference: Reference.a4(415) } }
   var session = ui.Session.new((columns, 13))
   frame = session.render((edit provider) => with ui.View = edit provider { show(app) })
   frame.runs().map(runs => runs.flat_map(run => {

@@ -42,7 +42,7 @@ fn frequency(tuning: Tuning, key: Note) -> Integer {
 
   raised = times(power(pythagorean_part, pythagorean), power(syntonic_part, syntonic))
   lowered = times(power(pythagorean_part, -pythagorean), power(syntonic_part, -syntonic))
-  a4 = divided(one.mul_int(tuning.reference.units), ten.pow(3))
+  a4 = divided(one.mul_int(tuning.reference.hertz.units), ten.pow(3))
   divided(a4.mul(raised).mul_int(above), lowered.mul_int(below))
 }
 

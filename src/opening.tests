@@ -6,6 +6,7 @@ import extra/term_ui as ui
 import extra/tui { Frame, Style }
 import ./app { App }
 import ./old_sheet { old_sheet }
+import ./reference { Reference }
 import ./view
 
 with Fs, Disk, FileInfo, FileControl = FakeDisk.new()
@@ -178,7 +179,7 @@ test "Enter opens what the file holds now" {
   refused = run_from(listed, "\r")
   expect refused.shows("no such file") and refused.selected_row() == "> 1 can't be opened"
   put_sheet(1, old_sheet.replace("440 Hz", "442 Hz"))
-  expect run_from(refused.app, "\r").app.tuning.reference == 442
+  expect run_from(refused.app, "\r").app.tuning.reference == Reference.a4(442)
 }
 
 test "a starting point's name on a sheet lasts only while it's that temperament" {

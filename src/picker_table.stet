@@ -13,7 +13,7 @@ fn cells(choice: Choice) -> Cells {
       some(tuning) => Cells {
         number: sheet.number,
         name: tuning.title(),
-        pitch: tuning.reference_text(),
+        pitch: tuning.reference.text(),
       }
       none => Cells { number: sheet.number, name: "can't be opened", style: Style { color: :red } }
     }

@@ -51,7 +51,7 @@ fn frequency(tuning: Tuning, note: Note) -> Integer {
   equal = divided(log_octave.mul_int(note.semitone - Note.a.semitone), 12)
   parts = log_pythagorean.mul_int(offset.pythagorean).add(log_syntonic.mul_int(offset.syntonic))
   ratio = exp(equal.add(divided(parts, parts_per_comma)))
-  divided(ratio.mul_int(tuning.reference.units), 1000)
+  divided(ratio.mul_int(tuning.reference.hertz.units), 1000)
 }
 
 // How often `pair` beats in so many seconds, to the nearest whole beat.

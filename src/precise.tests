@@ -1,6 +1,7 @@
 import ./exact_model
 import ./model { Extreme }
-import ./tuning { Reference, max_rate_error }
+import ./reference { Reference }
+import ./tuning { max_rate_error }
 
 // The program seldom needs this module, so the tests of its output seldom reach it.
 test "every count is the exact model's" (extreme: Extreme, reference: Reference, root: Note) {

@@ -13,7 +13,7 @@ pub fn text(tuning: Tuning) -> Text {
     HARPSICHORD TUNING SHEET
     Name: {tuning.title()}
 
-    {tuning.reference_text()}. Every note is in the middle octave, from middle C (C4) to B4.
+    {tuning.reference.text()}. Every note is in the middle octave, from middle C (C4) to B4.
     {tuning.temperament.leftover_text()}
 
     FIFTHS AND FOURTHS

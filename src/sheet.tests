@@ -1,8 +1,8 @@
 import ./commas { Commas }
 import ./exact_model
 import ./model { Edit, Extreme, number }
+import ./reference { ForkHertz, Hertz, Reference }
 import ./temperament { Preset, Temperament }
-import ./tuning { Hertz, Reference }
 
 // The cells of each row of the table whose first title is `title`.
 fn table_rows(sheet: Str, title: Str) -> List<List<Text>> {
@@ -14,7 +14,7 @@ fn table_rows(sheet: Str, title: Str) -> List<List<Text>> {
 }
 
 test "the meantone sheet starts from A and ends at the wolf, within 80 columns" {
-  sheet = text(Tuning { temperament: Temperament.new(:meantone), reference: 440 })
+  sheet = text(Tuning { temperament: Temperament.new(:meantone), reference: Reference.a4(440) })
   rows = table_rows(sheet, "From pure").map(cells => cells.join(", "))
   expect rows[0] == "lower E4, E4–A4, fourth, wide, 4.09, 246, 1316 Hz (4:3)"
   expect rows[5] == "raise D4, D4–A4, fifth, narrow, 2.74, 164, 883 Hz (3:2)"
@@ -25,7 +25,11 @@ test "the meantone sheet starts from A and ends at the wolf, within 80 columns" 
 
 test "the name is under the heading" {
   (absorber, name) = each((Note.g_sharp, "Vallotti"), (Note.c, "Untitled"))
-  sheet = text(Tuning { temperament: model.edited(:vallotti, [:absorb(absorber)]), reference: 415 })
+  sheet = text(Tuning {
+    temperament: model.edited(:vallotti, [:absorb(absorber)]),
+    reference: Reference.a4(415),
+  })
+
   expect sheet.lines()[..2] == ["HARPSICHORD TUNING SHEET", "Name: {name}"]
 }
 
@@ -34,7 +38,7 @@ test "every line of a sheet is true of the notes that it names" (
   edits: List<Edit>,
 ) {
   temperament = model.edited(preset, edits)
-  sheet = text(Tuning { temperament, reference: 415 })
+  sheet = text(Tuning { temperament, reference: Reference.a4(415) })
   hertz = model.frequencies(temperament, 415.0)
   for cells in table_rows(sheet, "From pure") + table_rows(sheet, "Third") {
     heard = model.listen(hertz, cells[1])
@@ -87,7 +91,7 @@ fn hardest_reference(temperament: Temperament, pair: Pair, seconds: F64) -> Refe
     if gap < best_gap { (best, best_gap) = (units, gap) }
   }
 
-  Reference.of(Hertz.units(best)) else panic("it's in range")
+  Reference.a4(ForkHertz.of(Hertz.units(best)) else panic("it's in range"))
 }
 
 test "a rate is right even at the reference that makes it hardest to round" (
@@ -108,13 +112,14 @@ type FewCommas = Int where -1 <= it <= 1
 test "a rate that's exactly halfway is rounded up" (commas: [FewCommas; 12], reference: Reference) {
   edits: List<Edit> = Note.all.map(root => :set(root, 0, commas[Int(root)] * 840))
   temperament = model.edited(:pure, edits)
-  for hertz in [reference, 392, 415, 440, 442] {
-    expect_right_digits(Tuning { temperament, reference: hertz })
+  for hertz in [reference.hertz, 392, 415, 440, 442] {
+    expect_right_digits(Tuning { temperament, reference: Reference { ..reference, hertz } })
   }
 }
 
 test "each third is named beside its own two notes" {
-  sheet = text(Tuning { temperament: Temperament.new(each(Preset.all)), reference: 415 })
+  sheet =
+    text(Tuning { temperament: Temperament.new(each(Preset.all)), reference: Reference.a4(415) })
   (rows, thirds) = (table_rows(sheet, "Third"), model.names_around_circle(4))
   expect rows.map(cells => cells[0]) == thirds
   expect rows.map(cells => cells[1]) == thirds.map(third => model.keys_to_play(third))
@@ -126,7 +131,7 @@ test "the last table has each note's own fifth and third, and how far they are f
 ) {
   temperament = model.edited(preset, edits)
   hertz = model.frequencies(temperament, 415.0)
-  rows = table_rows(text(Tuning { temperament, reference: 415 }), "Note")
+  rows = table_rows(text(Tuning { temperament, reference: Reference.a4(415) }), "Note")
   expect rows.map(cells => cells[2]) == model.names_around_circle(7)
   expect rows.map(cells => cells[5]) == model.names_around_circle(4)
   for cells in rows {
@@ -141,7 +146,7 @@ test "the last table has each note's own fifth and third, and how far they are f
 test "the pair that's only a check is the absorber's, wherever that is" {
   absorber = each(Note.all)
   temperament = model.edited(:meantone, [:absorb(absorber)])
-  sheet = text(Tuning { temperament, reference: 415 })
+  sheet = text(Tuning { temperament, reference: Reference.a4(415) })
   name = model.names_around_circle(7)[Int(absorber)]
   expect table_rows(sheet, "From pure")[11][..2] == ["check", model.keys_to_play(name)]
   expect sheet.contains("Leftover +41.06¢ (+3 S -1 P) goes to {name}, which is 35.68¢ wide.")
@@ -150,7 +155,8 @@ test "the pair that's only a check is the absorber's, wherever that is" {
 test "a pair that's off by too little to count still says which way to pull" {
   instructions = [(11, -12), (0, 0), (-11, 12)].map(((pythagorean, syntonic)) => {
     temperament = model.edited(:pure, [:set(:a, pythagorean, syntonic)])
-    table_rows(text(Tuning { temperament, reference: 415 }), "From pure")[0][..5].join(", ")
+    table_rows(text(Tuning { temperament, reference: Reference.a4(415) }), "From pure")[0][..5]
+      .join(", ")
   })
 
   expect instructions == [
@@ -161,7 +167,7 @@ test "a pair that's off by too little to count still says which way to pull" {
 }
 
 test "the titles say what's in each column" {
-  sheet = text(Tuning { temperament: Temperament.new(:equal), reference: 415 })
+  sheet = text(Tuning { temperament: Temperament.new(:equal), reference: Reference.a4(415) })
   lines = sheet.lines().map(line => line.words().list().join(" "))
   expect lines.has("From pure Play Interval Is Beats/s A minute Listen at")
   expect lines.has("Third Play Interval Is Beats/s A minute Listen at")
@@ -170,7 +176,7 @@ test "the titles say what's in each column" {
 
 // The tuner in the next test doesn't read the instructions, so change the two together.
 test "the instructions are to start each pair from pure" {
-  sheet = text(Tuning { temperament: Temperament.new(:equal), reference: 415 })
+  sheet = text(Tuning { temperament: Temperament.new(:equal), reference: Reference.a4(415) })
   instructions = "Set A4 to the reference. Then, in this order, tune each pair pure, and raise or "
     + "lower the note shown until it beats at the rate given."
   expect sheet.words().list().join(" ").contains(instructions)
@@ -183,7 +189,10 @@ test "a tuner who does just what the sheet says ends up in the temperament" (
   temperament = model.edited(preset, edits)
   var strings = Map<Text, F64>()
   strings["A4"] = 415.0
-  for cells in table_rows(text(Tuning { temperament, reference: 415 }), "From pure")[..11] {
+  for cells in table_rows(
+    text(Tuning { temperament, reference: Reference.a4(415) }),
+    "From pure",
+  )[..11] {
     (verb, some(note)) = cells[0].cut(' ') else panic("no note to tune")
     (low, some(high)) = cells[1].cut_text("–") else panic("no pair to play")
     (low_partial, high_partial) = if cells[2] == "fifth" { (3.0, 2.0) } else { (4.0, 3.0) }

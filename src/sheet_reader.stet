@@ -3,8 +3,9 @@
 import ./commas { Commas, read_fractions }
 import ./names { Name, read_name }
 import ./notes { Note }
+import ./reference { Reference, read_hertz }
 import ./temperament { Temperament, max_commas }
-import ./tuning { Reference, Tuning, read_reference }
+import ./tuning { Tuning }
 
 // Why a sheet can't be opened, as the end of a sentence.
 pub data BadSheet { reason: Text }
@@ -69,9 +70,11 @@ fn find_name(lines: [[u8]]) -> Name? {
 fn find_reference(lines: [[u8]]) -> Reference {
   line = find_line(lines, "the pitch", each => each.starts_with("A4 = "))
     else fail bad_sheet("it has no pitch")
-  (hertz, some(_)) =
+  (figure, some(_)) =
     line.trim_prefix("A4 = ").cut_text("Hz") else fail bad_sheet("it has no pitch in Hz")
-  read_reference(hertz) else fail bad_sheet("its pitch isn't 100 to 1000 Hz, with up to 3 decimals")
+  hertz =
+    read_hertz(figure) else fail bad_sheet("its pitch isn't 100 to 1000 Hz, with up to 3 decimals")
+  Reference.a4(hertz)
 }
 
 // As in "Leftover -21.51¢ (-11/12 P) goes to G♯–E♭, which is 21.51¢ narrow."

@@ -4,7 +4,7 @@ import ./sheet
 import ./temperament { Preset }
 
 fn old_tuning() -> Tuning {
-  Tuning { temperament: model.edited(:pure, [:set(:c, -70, 0)]), reference: 440 }
+  Tuning { temperament: model.edited(:pure, [:set(:c, -70, 0)]), reference: Reference.a4(440) }
 }
 
 fn expect_round_trip(tuning: Tuning) {
@@ -32,7 +32,7 @@ test "any sheet opens as exactly the tuning that it was saved from" (
 test "so does one with every setting at its limits, the absorber's too" {
   parts = (each(-4200, 4200), each(-4200, 4200))
   temperament = Extreme { settings: [parts; 12], absorber: each(Note.all) }.temperament()
-  expect_round_trip(Tuning { temperament, reference: each(100, 1000) })
+  expect_round_trip(Tuning { temperament, reference: Reference.a4(each(100, 1000)) })
 }
 
 test "a name isn't taken for any other part of a sheet" {

@@ -5,17 +5,8 @@ import ./names { Name, default_name }
 import ./notes { Note }
 import ./pair { Pair }
 import ./precise
+import ./reference { Reference }
 import ./temperament { Preset, Temperament }
-
-pub type Hertz = Decimal(3)
-
-// The frequency of A4.
-pub type Reference = Hertz where 100 <= it <= 1000
-
-pub fn read_reference(text: Str) -> Reference? { Reference.of(try Hertz.read(text.trim())) }
-
-// Whatever code sets the reference, it can't be outside the owner's range.
-pub proof fn the_reference_is_in_range(tuning: Tuning) { claim 100 <= tuning.reference <= 1000 }
 
 pub data Tuning { temperament: Temperament, reference: Reference, name: Name? = none }
 
@@ -34,14 +25,10 @@ pub fn Tuning.title(self) -> Text {
   name.text
 }
 
-pub fn Tuning.reference_text(self) -> Text {
-  "A4 = {@reference.text().without_trailing_zeros()} Hz"
-}
-
 // The frequency of `note` in the middle octave, in Hz.
 pub fn Tuning.frequency(self, note: Note) -> F64 {
   cents = 100.0 * F64(note.semitone - Note.a.semitone) + @temperament.offset(note).cents()
-  F64(@reference) * (cents / 1200.0).exp2()
+  F64(@reference.hertz) * (cents / 1200.0).exp2()
 }
 
 pub fn Tuning.beat(self, pair: Pair) -> Beat {

@@ -1,9 +1,10 @@
 import ./commas { Commas }
 import ./model { Edit, Extreme }
+import ./reference { ForkHertz }
 import ./temperament { Preset }
 
-fn describe(preset: Preset, reference: Reference, pair: Pair) -> Text {
-  beat = Tuning { temperament: Temperament.new(preset), reference }.beat(pair)
+fn describe(preset: Preset, a4: ForkHertz, pair: Pair) -> Text {
+  beat = Tuning { temperament: Temperament.new(preset), reference: Reference.a4(a4) }.beat(pair)
   "{pair.name()} {beat.width.name} {beat.rate_text()}"
 }
 
@@ -25,13 +26,13 @@ test "a pure interval doesn't beat" {
 test "a pure interval doesn't beat beside a fifth that's at its limits" {
   var temperament = Temperament.new(:pure)
   temperament.set_fifth(:c, Commas { pythagorean: -4200, syntonic: -4200 })
-  beat = Tuning { temperament, reference: 415 }.beat(Pair.for_fifth(:e_flat))
+  beat = Tuning { temperament, reference: Reference.a4(415) }.beat(Pair.for_fifth(:e_flat))
   expect beat.width == :pure and beat.rate() == 0.0 and beat.rate_text() == "0.00"
 }
 
 test "A4 is at the reference pitch wherever the leftover goes" {
   temperament = model.edited(each(Preset.all), [:absorb(each(Note.all))])
-  expect Tuning { temperament, reference: 392.5 }.frequency(:a) == 392.5
+  expect Tuning { temperament, reference: Reference.a4(392.5) }.frequency(:a) == 392.5
 }
 
 test "every pair beats as it does in the plain model" (
@@ -40,13 +41,13 @@ test "every pair beats as it does in the plain model" (
   reference: Reference,
 ) {
   tuning = Tuning { temperament: model.edited(preset, edits), reference }
-  hertz = model.frequencies(tuning.temperament, F64(reference))
+  hertz = model.frequencies(tuning.temperament, F64(reference.hertz))
   for root in Note.all {
     expect (tuning.frequency(root) / hertz[root.middle_name()] - 1.0).abs() < 1e-12
     for pair in [Pair.for_fifth(root), Pair.for_third(root)] {
       (beat, heard) = (tuning.beat(pair), model.listen(hertz, pair.name()))
       expect pair.interval.title == heard.interval and beat.width.name == heard.width
-      expect (beat.rate() - heard.rate).abs() < 1e-11 * F64(reference)
+      expect (beat.rate() - heard.rate).abs() < 1e-11 * F64(reference.hertz)
     }
   }
 }
@@ -57,7 +58,7 @@ test "every rate is right to four figures, however high or low the notes have go
   reference: Reference,
 ) {
   temperament = extreme.temperament()
-  hertz = model.frequencies(temperament, F64(reference))
+  hertz = model.frequencies(temperament, F64(reference.hertz))
   for root in Note.all {
     for pair in [Pair.for_fifth(root), Pair.for_third(root)] {
       beat = Tuning { temperament, reference }.beat(pair)
@@ -66,20 +67,4 @@ test "every rate is right to four figures, however high or low the notes have go
       expect beat.width.name == heard.width and (beat.rate() - rate).abs() <= 1e-4 * rate
     }
   }
-}
-
-test read_reference {
-  "415"      => 415
-  " 415.305" => 415.305
-  "100"      => 100
-  "1000"     => 1000
-  "99.999"   => none
-  "1000.001" => none
-  "415.3051" => none
-  "0"        => none
-  "-440"     => none
-  ""         => none
-  "440 Hz"   => none
-  "nan"      => none
-  "1e99"     => none
 }

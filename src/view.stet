@@ -266,7 +266,7 @@ fn answer_input(edit app: App) {
 
 // The program's title is left out unless there's room for it beside the whole name.
 fn title_line(tuning: Tuning) {
-  (name, reference) = (tuning.title(), tuning.reference_text())
+  (name, reference) = (tuning.title(), tuning.reference.text())
   (gap, style) = (2, Style { bold: true })
   ui.column(height: :fixed(1), () => ui.with_size((columns, _) => ui.row(gap: gap, () => {
     room = columns - tui.display_width(name) - tui.display_width(reference) - 2 * gap

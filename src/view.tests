@@ -5,6 +5,7 @@ import system { FakeDisk }
 import extra/tui { Frame }
 import ./model { Edit, Extreme }
 import ./notes { Note }
+import ./reference { Reference }
 import ./temperament { Preset }
 
 with Fs, Disk, FileInfo, FileControl = FakeDisk.new()
@@ -463,7 +464,7 @@ test "a reference outside 100 to 1000 Hz is left to be corrected, and the range 
 
 test "the reference can be set or left on a screen that has no room to ask for it" {
   size = (each(0, 1, 24), each(0, 1, 2, 5))
-  expect type_keys("r440\r", size).0.tuning.reference == 440
+  expect type_keys("r440\r", size).0.tuning.reference == Reference.a4(440)
   expect type_keys("r440" + escape, size).0 == App.new()
 }
 
@@ -475,7 +476,7 @@ test "a reference that's half typed outlasts a change of size" {
     _ = render(edit session, edit app)
   }
 
-  expect app.tuning.reference == 440
+  expect app.tuning.reference == Reference.a4(440)
 }
 
 test "a refused reference can be corrected" {

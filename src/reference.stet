@@ -1,0 +1,29 @@
+// The pitch that the tuner starts from: which fork, and what's stamped on it.
+import ./notes { Note }
+
+pub type Hertz = Decimal(3)
+
+pub type ForkHertz = Hertz where 100 <= it <= 1000
+
+// `note` is the key of the middle octave that's set from the fork.
+pub table Fork | label: Str | note: Note {
+  a            | "A4"       | :a
+}
+
+pub data Reference { fork: Fork, hertz: ForkHertz }
+
+// Whatever code sets the reference, it can't be outside the owner's range.
+pub proof fn the_reference_is_in_range(reference: Reference) {
+  claim 100 <= reference.hertz <= 1000
+}
+
+pub fn Reference.a4(hertz: ForkHertz) -> Reference { Reference { fork: :a, hertz } }
+
+pub fn Reference.text(self) -> Text {
+  "{@fork.label} = {@hertz.text().without_trailing_zeros()} Hz"
+}
+
+pub fn read_hertz(text: Str) -> ForkHertz? { ForkHertz.of(try Hertz.read(text.trim())) }
+
+// Reads what the tuner has typed.
+pub fn read_reference(typed: Str) -> Reference? { Reference.a4(try read_hertz(typed)) }
