@@ -29,9 +29,11 @@ fn power(base: Integer, count: Int) -> Integer {
   if count % 2 == 0 { even } else { times(even, base) }
 }
 
-// Goes up by fifths from A4 to `key`, dropping an octave to stay in the middle one.
+// Goes up by fifths to `key`, from A4 or from half of C5, dropping an octave to stay in the middle
+// one.
 fn frequency(tuning: Tuning, key: Note) -> Integer {
-  var note = Note.a, above = 1, below = 1, pythagorean = 0, syntonic = 0
+  (start, divisor) = if tuning.reference.fork == :c { (Note.c, 2) } else { (Note.a, 1) }
+  var note = start, above = 1, below = divisor, pythagorean = 0, syntonic = 0
   while note != key {
     pythagorean += tuning.temperament.fifth(note).pythagorean
     syntonic += tuning.temperament.fifth(note).syntonic
@@ -42,21 +44,26 @@ fn frequency(tuning: Tuning, key: Note) -> Integer {
 
   raised = times(power(pythagorean_part, pythagorean), power(syntonic_part, syntonic))
   lowered = times(power(pythagorean_part, -pythagorean), power(syntonic_part, -syntonic))
-  a4 = divided(one.mul_int(tuning.reference.hertz.units), ten.pow(3))
-  divided(a4.mul(raised).mul_int(above), lowered.mul_int(below))
+  figure = divided(one.mul_int(tuning.reference.hertz.units), ten.pow(3))
+  divided(figure.mul(raised).mul_int(above), lowered.mul_int(below))
 }
 
 // The last fifteen places aren't reliable, and mustn't decide how an exact half is rounded.
 fn rounded(number: Integer) -> Text { divided(divided(number, ten.pow(15)), ten.pow(45)).decimal() }
+
+fn two_decimals(number: Integer) -> Text {
+  digits = rounded(number.mul_int(100)).pad_start(3, '0')
+  "{digits[..digits.size - 2]}.{digits[digits.size - 2..]}"
+}
+
+pub fn frequency_text(tuning: Tuning, key: Note) -> Text { two_decimals(frequency(tuning, key)) }
 
 // What should be printed for a pair: its beats a second, and its beats a minute.
 pub fn rate_texts(tuning: Tuning, pair: Pair) -> (Text, Text) {
   low = frequency(tuning, pair.low).mul_int(pair.interval.partials.0)
   high = frequency(tuning, pair.high).mul_int(pair.interval.partials.1)
   rate = high.sub(low).abs()
-
-  digits = rounded(rate.mul_int(100)).pad_start(3, '0')
-  ("{digits[..digits.size - 2]}.{digits[digits.size - 2..]}", rounded(rate.mul_int(60)))
+  (two_decimals(rate), rounded(rate.mul_int(60)))
 }
 
 test "the parts multiply up to the two commas" {

@@ -2,6 +2,7 @@
 // shares no arithmetic with the program, and knows notes only by their names.
 import ./commas { Commas }
 import ./notes { Note }
+import ./reference { Reference }
 import ./temperament { Preset, Temperament }
 
 const circle = ["A", "E", "B", "F♯", "C♯", "G♯", "E♭", "B♭", "F", "C", "G", "D"]
@@ -65,6 +66,15 @@ pub fn frequencies(temperament: Temperament, a4: F64) -> Map<Text, F64> {
   }
 
   hertz
+}
+
+// The same from either fork. With a C fork, C4 is half of the figure.
+pub fn frequencies_at(temperament: Temperament, reference: Reference) -> Map<Text, F64> {
+  figure = F64(reference.hertz)
+  frequencies(temperament, match reference.fork {
+    :a => figure
+    :c => figure / 2.0 / frequencies(temperament, 1.0)["C4"]
+  })
 }
 
 // Of the two partials that nearly coincide, which one of its note each is, and its frequency.

@@ -1,4 +1,4 @@
-// Counts beats to some sixty places, for the few rates that a float is too coarse to round.
+// Counts beats and cycles to some sixty places, for figures that a float is too coarse to round.
 import big { Integer }
 import ./commas { parts_per_comma }
 import ./notes { Note }
@@ -47,17 +47,26 @@ fn exp(x: Integer) -> Integer {
 
 // The frequency of `note` in the middle octave, in Hz.
 fn frequency(tuning: Tuning, note: Note) -> Integer {
-  offset = tuning.temperament.offset(note)
-  equal = divided(log_octave.mul_int(note.semitone - Note.a.semitone), 12)
-  parts = log_pythagorean.mul_int(offset.pythagorean).add(log_syntonic.mul_int(offset.syntonic))
+  (semitones, amount) = tuning.above_fork(note)
+  equal = divided(log_octave.mul_int(semitones), 12)
+  parts = log_pythagorean.mul_int(amount.pythagorean).add(log_syntonic.mul_int(amount.syntonic))
   ratio = exp(equal.add(divided(parts, parts_per_comma)))
-  divided(ratio.mul_int(tuning.reference.hertz.units), 1000)
+  divided(ratio.mul_int(tuning.reference.hertz.units), 1000 * tuning.reference.fork.multiple)
+}
+
+fn rounded(number: Integer) -> Int {
+  whole = number.add(one.shr(1)).add(slack).shr(places)
+  whole.to_int() else panic("the limits keep every partial to thousands of Hz")
+}
+
+// How often the string of `note` vibrates in so many seconds, to the nearest whole cycle.
+pub fn cycles(tuning: Tuning, note: Note, seconds: Int) -> Int {
+  rounded(frequency(tuning, note).mul_int(seconds))
 }
 
 // How often `pair` beats in so many seconds, to the nearest whole beat.
 pub fn count(tuning: Tuning, pair: Pair, seconds: Int) -> Int {
   low = frequency(tuning, pair.low).mul_int(pair.interval.partials.0)
   high = frequency(tuning, pair.high).mul_int(pair.interval.partials.1)
-  rounded = high.sub(low).abs().mul_int(seconds).add(one.shr(1)).add(slack).shr(places)
-  rounded.to_int() else panic("the limits keep every partial to thousands of Hz")
+  rounded(high.sub(low).abs().mul_int(seconds))
 }

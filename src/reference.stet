@@ -5,9 +5,11 @@ pub type Hertz = Decimal(3)
 
 pub type ForkHertz = Hertz where 100 <= it <= 1000
 
-// `note` is the key of the middle octave that's set from the fork.
-pub table Fork | label: Str | note: Note {
-  a            | "A4"       | :a
+// `note` is the key of the middle octave that's set from the fork, and the fork's frequency is
+// `multiple` times that key's.
+pub table Fork | label: Str | note: Note | multiple: Int {
+  a            | "A4"       | :a         | 1
+  c            | "C5"       | :c         | 2
 }
 
 pub data Reference { fork: Fork, hertz: ForkHertz }
@@ -18,6 +20,8 @@ pub proof fn the_reference_is_in_range(reference: Reference) {
 }
 
 pub fn Reference.a4(hertz: ForkHertz) -> Reference { Reference { fork: :a, hertz } }
+
+pub fn Reference.c5(hertz: ForkHertz) -> Reference { Reference { fork: :c, hertz } }
 
 pub fn Reference.text(self) -> Text {
   "{@fork.label} = {@hertz.text().without_trailing_zeros()} Hz"

@@ -13,7 +13,7 @@ pub fn text(tuning: Tuning) -> Text {
     HARPSICHORD TUNING SHEET
     Name: {tuning.title()}
 
-    {tuning.reference.text()}. Every note is in the middle octave, from middle C (C4) to B4.
+    {pitch_lines(tuning)}
     {tuning.temperament.leftover_text()}
 
     FIFTHS AND FOURTHS
@@ -29,6 +29,11 @@ pub fn text(tuning: Tuning) -> Text {
 
     {circle_table(tuning)}
     """
+}
+
+fn pitch_lines(tuning: Tuning) -> Text {
+  a4 = "{tuning.a4_text()}. Every note is in the middle octave, from middle C (C4) to B4."
+  if tuning.reference.fork == :a { a4 } else { "{a4}\nFork: {tuning.reference.text()}" }
 }
 
 fn beat_cells(beat: Beat) -> List<Text> {
@@ -77,7 +82,7 @@ fn circle_table(tuning: Tuning) -> Text {
     fifth = tuning.temperament.fifth(root)
     rows.push([
       root.middle_name(),
-      tuning.frequency(root).to_fixed(2),
+      tuning.frequency_text(root),
       root.fifth_name(),
       fifth.fractions_text(),
       fifth.cents_text(),

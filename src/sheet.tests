@@ -1,7 +1,7 @@
 import ./commas { Commas }
 import ./exact_model
 import ./model { Edit, Extreme, number }
-import ./reference { ForkHertz, Hertz, Reference }
+import ./reference { Fork, ForkHertz, Hertz, Reference }
 import ./temperament { Preset, Temperament }
 
 // The cells of each row of the table whose first title is `title`.
@@ -36,10 +36,11 @@ test "the name is under the heading" {
 test "every line of a sheet is true of the notes that it names" (
   preset: Preset,
   edits: List<Edit>,
+  reference: Reference,
 ) {
   temperament = model.edited(preset, edits)
-  sheet = text(Tuning { temperament, reference: Reference.a4(415) })
-  hertz = model.frequencies(temperament, 415.0)
+  sheet = text(Tuning { temperament, reference })
+  hertz = model.frequencies_at(temperament, reference)
   for cells in table_rows(sheet, "From pure") + table_rows(sheet, "Third") {
     heard = model.listen(hertz, cells[1])
     expect cells[2] == heard.interval and cells[3] == heard.width
@@ -52,6 +53,20 @@ test "every line of a sheet is true of the notes that it names" (
 
   for cells in table_rows(sheet, "Note") {
     expect (number(cells[1]) - hertz[cells[0]]).abs() <= 0.005001
+  }
+}
+
+test "a C fork is just under its A4, and that and every note are right to the digits shown" (
+  extreme: Extreme,
+  c5: ForkHertz,
+) {
+  for temperament in [extreme.temperament(), Temperament.new(:pure)] {
+    tuning = Tuning { temperament, reference: Reference.c5(c5) }
+    sheet = text(tuning)
+    expect sheet.lines()[3].starts_with("A4 = {exact_model.frequency_text(tuning, :a)} Hz. Every")
+    expect sheet.lines()[4] == "Fork: C5 = {c5.text().without_trailing_zeros()} Hz"
+    expect table_rows(sheet, "Note").map(cells => cells[1])
+      == Note.all.map(note => exact_model.frequency_text(tuning, note))
   }
 }
 
@@ -83,26 +98,28 @@ test "whatever setting and reference are taken, every rate is right to the digit
 }
 
 // The reference at which `pair` comes nearest to a count and a half in so many seconds.
-fn hardest_reference(temperament: Temperament, pair: Pair, seconds: F64) -> Reference {
-  per_unit = model.listen(model.frequencies(temperament, 0.001), pair.name()).rate * seconds
+fn hardest_reference(temperament: Temperament, fork: Fork, pair: Pair, seconds: F64) -> Reference {
+  hertz = model.frequencies_at(temperament, Reference { fork, hertz: 1000 })
+  per_unit = model.listen(hertz, pair.name()).rate * seconds / 1_000_000.0
   var best = 100_000, best_gap = 1.0
   for units in 100_000..=1_000_000 {
     gap = ((per_unit * F64(units)).floor_mod(1.0) - 0.5).abs()
     if gap < best_gap { (best, best_gap) = (units, gap) }
   }
 
-  Reference.a4(ForkHertz.of(Hertz.units(best)) else panic("it's in range"))
+  Reference { fork, hertz: ForkHertz.of(Hertz.units(best)) else panic("it's in range") }
 }
 
 test "a rate is right even at the reference that makes it hardest to round" (
   extreme: Extreme,
+  fork: Fork,
   root: Note,
   is_third: Bool,
   is_minute: Bool,
 ) {
   temperament = extreme.temperament()
   pair = if is_third { Pair.for_third(root) } else { Pair.for_fifth(root) }
-  reference = hardest_reference(temperament, pair, if is_minute { 60.0 } else { 100.0 })
+  reference = hardest_reference(temperament, fork, pair, if is_minute { 60.0 } else { 100.0 })
   expect_right_digits(Tuning { temperament, reference })
 }
 

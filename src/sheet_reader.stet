@@ -3,7 +3,7 @@
 import ./commas { Commas, read_fractions }
 import ./names { Name, read_name }
 import ./notes { Note }
-import ./reference { Reference, read_hertz }
+import ./reference { ForkHertz, Reference, read_hertz }
 import ./temperament { Temperament, max_commas }
 import ./tuning { Tuning }
 
@@ -67,14 +67,22 @@ fn find_name(lines: [[u8]]) -> Name? {
   }
 }
 
+// With a C fork, the sheet's A4 doesn't count. It's rounded, and may be outside a fork's range.
 fn find_reference(lines: [[u8]]) -> Reference {
+  if find_line(lines, "the fork", each => each.starts_with("Fork:")) is some(fork_line) {
+    pitch = fork_line.strip_prefix("Fork: C5 = ") else fail bad_sheet("its fork isn't a C5")
+    return Reference.c5(read_pitch(pitch))
+  }
+
   line = find_line(lines, "the pitch", each => each.starts_with("A4 = "))
     else fail bad_sheet("it has no pitch")
-  (figure, some(_)) =
-    line.trim_prefix("A4 = ").cut_text("Hz") else fail bad_sheet("it has no pitch in Hz")
-  hertz =
-    read_hertz(figure) else fail bad_sheet("its pitch isn't 100 to 1000 Hz, with up to 3 decimals")
-  Reference.a4(hertz)
+  Reference.a4(read_pitch(line.trim_prefix("A4 = ")))
+}
+
+// As in "440 Hz", whatever follows that.
+fn read_pitch(text: Str) -> ForkHertz {
+  (figure, some(_)) = text.cut_text("Hz") else fail bad_sheet("it has no pitch in Hz")
+  read_hertz(figure) else fail bad_sheet("its pitch isn't 100 to 1000 Hz, with up to 3 decimals")
 }
 
 // As in "Leftover -21.51¢ (-11/12 P) goes to G♯–E♭, which is 21.51¢ narrow."

@@ -32,12 +32,42 @@ test "any sheet opens as exactly the tuning that it was saved from" (
 test "so does one with every setting at its limits, the absorber's too" {
   parts = (each(-4200, 4200), each(-4200, 4200))
   temperament = Extreme { settings: [parts; 12], absorber: each(Note.all) }.temperament()
-  expect_round_trip(Tuning { temperament, reference: Reference.a4(each(100, 1000)) })
+  reference = Reference { fork: each(:a, :c), hertz: each(100, 1000) }
+  expect_round_trip(Tuning { temperament, reference })
 }
 
 test "a name isn't taken for any other part of a sheet" {
   typed = each("A4 = 442 Hz", "Name: x", "Leftover (none) goes to C–G,", "F4 1 F–C 0", "\u{fffd}")
   expect_round_trip(Tuning { ..old_tuning(), name: read_name(typed) })
+}
+
+fn c_fork_tuning() -> Tuning { Tuning { ..old_tuning(), reference: Reference.c5(523.3) } }
+
+test "neither a name nor a note at the end is taken for the fork" {
+  line = "Fork: C5 = 512 Hz"
+  tuning = Tuning { ..each(old_tuning(), c_fork_tuning()), name: read_name(line) }
+  expect read_sheet(sheet.text(tuning) + line) == tuning
+}
+
+test "with a C fork, the sheet's A4 doesn't count" {
+  text = sheet.text(c_fork_tuning())
+  expect text.contains("A4 = 441.04 Hz")
+  expect read_sheet(text.replace("A4 = 441.04 Hz", each("A4 = 415 Hz", ""))) == c_fork_tuning()
+}
+
+test "a spoiled fork is refused, and the sheet's A4 never stands in for it" {
+  out_of_range = "its pitch isn't 100 to 1000 Hz, with up to 3 decimals"
+  (fork, reason) = each(
+    ("C5 = 99.999 Hz", out_of_range),
+    ("C5 = 523.2511 Hz", out_of_range),
+    ("C5 = A440 Hz", out_of_range),
+    ("C5 = 523", "it has no pitch in Hz"),
+    ("G4 = 392 Hz", "its fork isn't a C5"),
+    ("", "its fork isn't a C5"),
+    ("C5 = 523.3 Hz\nFork: C5 = 512 Hz", "it gives the fork twice"),
+  )
+  spoiled = sheet.text(c_fork_tuning()).replace("C5 = 523.3 Hz", fork)
+  expect (read_sheet(spoiled).title() catch e { e.reason }) == reason
 }
 
 test "a sheet from before there were names opens, whatever its line endings and notes" {
@@ -72,6 +102,7 @@ test refusal {
   "A4 = 440 Hz.", ""                        => "it has no pitch"
   "440 Hz", "44 Hz"                         => "its pitch isn't 100 to 1000 Hz, with up to 3 decimals"
   "440 Hz", "440.0001 Hz"                   => "its pitch isn't 100 to 1000 Hz, with up to 3 decimals"
+  "440 Hz", "C523.3 Hz"                     => "its pitch isn't 100 to 1000 Hz, with up to 3 decimals"
   "SHEET", "SHEET\nA4 = 442 Hz"             => "it gives the pitch twice"
   "SHEET", "SHEET\nName: " + "a".repeat(31) => "its name is too long"
   "SHEET", "SHEET\nName: a\x1b[2J"          => "its name has a control character"

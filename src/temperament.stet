@@ -166,7 +166,7 @@ pub fn Temperament.third(self, root: Note) -> Commas {
     .plus(@fifth(root.fifths_up(3)))
 }
 
-// How far `note` is above its equal-tempered pitch. A is the reference, so it never moves.
+// How far `note` is above its pitch in the equal temperament that has the same A.
 pub fn Temperament.offset(self, note: Note) -> Commas {
   claim if note == :a { result == Commas {} }
 

@@ -25,10 +25,36 @@ pub fn Tuning.title(self) -> Text {
   name.text
 }
 
+// The other players' A, whichever the fork.
+pub fn Tuning.a4_text(self) -> Text {
+  if @reference.fork == :a { @reference.text() } else { "A4 = {@frequency_text(:a)} Hz" }
+}
+
+// How far `note` is above the key that's set from the fork: so many equal semitones, and an amount
+// more. Every frequency comes from here.
+pub fn Tuning.above_fork(self, note: Note) -> (Int, Commas) {
+  start = @reference.fork.note
+  (note.semitone - start.semitone, @temperament.offset(note).minus(@temperament.offset(start)))
+}
+
 // The frequency of `note` in the middle octave, in Hz.
 pub fn Tuning.frequency(self, note: Note) -> F64 {
-  cents = 100.0 * F64(note.semitone - Note.a.semitone) + @temperament.offset(note).cents()
-  F64(@reference.hertz) * (cents / 1200.0).exp2()
+  (semitones, amount) = @above_fork(note)
+  cents = 100.0 * F64(semitones) + amount.cents()
+  F64(@reference.hertz) / F64(@reference.fork.multiple) * (cents / 1200.0).exp2()
+}
+
+// With a C fork, C4 and A4 are often exactly halfway between two figures, where a float could go
+// either way. An A fork keeps the float's figure, so that its sheets stay the same byte for byte.
+pub fn Tuning.frequency_text(self, note: Note) -> Text {
+  match @reference.fork {
+    :a => @frequency(note).to_fixed(2)
+    :c => hundredths_text(precise.cycles(self, note, 100))
+  }
+}
+
+fn hundredths_text(hundredths: Int) -> Text {
+  "{hundredths / 100}.{(hundredths % 100).zero_pad(2)}"
 }
 
 pub fn Tuning.beat(self, pair: Pair) -> Beat {
@@ -69,10 +95,7 @@ pub fn Beat.count(self, seconds: Int) -> Int {
   estimate.round().to_int() else panic("the limits keep every partial to thousands of Hz")
 }
 
-pub fn Beat.rate_text(self) -> Text {
-  hundredths = @count(100)
-  "{hundredths / 100}.{(hundredths % 100).zero_pad(2)}"
-}
+pub fn Beat.rate_text(self) -> Text { hundredths_text(@count(100)) }
 
 // As in "D4–G4 fourth, wide, 1.33/s: 4 × D4 = 1174.66 Hz, 3 × G4 = 1175.99 Hz".
 pub fn Beat.explanation(self) -> Text {

@@ -35,13 +35,28 @@ test "A4 is at the reference pitch wherever the leftover goes" {
   expect Tuning { temperament, reference: Reference.a4(392.5) }.frequency(:a) == 392.5
 }
 
+test "with a C fork, C4 is exactly half of it in any temperament" (
+  extreme: Extreme,
+  c5: ForkHertz,
+) {
+  tuning = Tuning { temperament: extreme.temperament(), reference: Reference.c5(c5) }
+  expect tuning.frequency(:c) == F64(c5) / 2.0
+}
+
+// In pure fifths A4 is 27/32 of C5, so 524 gives 442.125 and 516 gives 435.375.
+test "the A4 of a C fork has two decimals, and is rounded up from exactly halfway" {
+  (c5, a4) = each((ForkHertz(512), "432.00"), (524, "442.13"), (516, "435.38"), (100, "84.38"))
+  tuning = Tuning { temperament: Temperament.new(:pure), reference: Reference.c5(c5) }
+  expect tuning.a4_text() == "A4 = {a4} Hz"
+}
+
 test "every pair beats as it does in the plain model" (
   preset: Preset,
   edits: List<Edit>,
   reference: Reference,
 ) {
   tuning = Tuning { temperament: model.edited(preset, edits), reference }
-  hertz = model.frequencies(tuning.temperament, F64(reference.hertz))
+  hertz = model.frequencies_at(tuning.temperament, reference)
   for root in Note.all {
     expect (tuning.frequency(root) / hertz[root.middle_name()] - 1.0).abs() < 1e-12
     for pair in [Pair.for_fifth(root), Pair.for_third(root)] {
@@ -58,7 +73,7 @@ test "every rate is right to four figures, however high or low the notes have go
   reference: Reference,
 ) {
   temperament = extreme.temperament()
-  hertz = model.frequencies(temperament, F64(reference.hertz))
+  hertz = model.frequencies_at(temperament, reference)
   for root in Note.all {
     for pair in [Pair.for_fifth(root), Pair.for_third(root)] {
       beat = Tuning { temperament, reference }.beat(pair)
