@@ -1,9 +1,13 @@
 // The sheet that the tuner takes to the instrument, as plain text.
 import unicode { format_table }
+import unicode/wrapping
 import ./notes { Note }
 import ./pair { Pair }
+import ./reference { Fork }
 import ./tuning { Beat, Tuning }
 import ./tuning_order { tuning_order }
+
+const page_columns = 80.0
 
 const beat_titles: List<Text> = ["Play", "Interval", "Is", "Beats/s", "A minute", "Listen at"]
 const beat_alignments: List<unicode.Align> = [:left, :left, :left, :right, :right, :right]
@@ -17,8 +21,7 @@ pub fn text(tuning: Tuning) -> Text {
     {tuning.temperament.leftover_text()}
 
     FIFTHS AND FOURTHS
-    Set A4 to the reference. Then, in this order, tune each pair pure, and raise or
-    lower the note shown until it beats at the rate given. The last is only a check.
+    {instructions(tuning.reference.fork)}
 
     {fifths_table(tuning)}
     THIRDS AND SIXTHS, TO CHECK BY
@@ -34,6 +37,17 @@ pub fn text(tuning: Tuning) -> Text {
 fn pitch_lines(tuning: Tuning) -> Text {
   a4 = "{tuning.a4_text()}. Every note is in the middle octave, from middle C (C4) to B4."
   if tuning.reference.fork == :a { a4 } else { "{a4}\nFork: {tuning.reference.text()}" }
+}
+
+table first_instruction(fork: Fork) -> Str {
+  :a => "Set A4 to the reference."
+  :c => "Set C4 a pure octave below the fork."
+}
+
+fn instructions(fork: Fork) -> Text {
+  paragraph = "{first_instruction(fork)} Then, in this order, tune each pair pure, and raise or "
+    + "lower the note shown until it beats at the rate given. The last is only a check."
+  wrapping.at_spaces(paragraph, page_columns, word => F64(word.char_count())).join("\n")
 }
 
 fn beat_cells(beat: Beat) -> List<Text> {
@@ -57,7 +71,7 @@ fn beats_table(tuning: Tuning, title: Str, pairs: [(Text, Pair)]) -> Text {
 
 fn fifths_table(tuning: Tuning) -> Text {
   absorber = tuning.temperament.absorber
-  var pairs = tuning_order(absorber).map(move => {
+  var pairs = tuning_order(tuning.reference.fork.note, absorber).map(move => {
     name = move.note.middle_name()
     instruction = match move.pull(tuning.temperament) {
       :lower => "lower {name}"

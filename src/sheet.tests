@@ -23,6 +23,44 @@ test "the meantone sheet starts from A and ends at the wolf, within 80 columns" 
   expect sheet.lines().all(line => line.char_count() <= 80)
 }
 
+// Each row of the order, as in "lower G4 C4–G4 narrow 1.77".
+fn order(sheet: Str) -> List<Text> {
+  table_rows(sheet, "From pure").map(cells => "{cells[0]} {cells[1]} {cells[3]} {cells[4]}")
+}
+
+test "from a C fork, Vallotti goes up the circle to the absorber and then down, within 80 columns" {
+  sheet = text(Tuning { temperament: Temperament.new(:vallotti), reference: Reference.c5(523.3) })
+  expect sheet.lines()[3].starts_with("A4 = 438.55 Hz.")
+  expect sheet.lines()[4] == "Fork: C5 = 523.3 Hz"
+  expect table_rows(sheet, "Note")[0][..2] == ["C4", "261.65"]
+  expect order(sheet) == [
+    "lower G4 C4–G4 narrow 1.77",
+    "lower D4 D4–G4 wide 2.65",
+    "lower A4 D4–A4 narrow 1.98",
+    "lower E4 E4–A4 wide 2.97",
+    "lower B4 E4–B4 narrow 2.22",
+    "tune F♯4 F♯4–B4 pure 0.00",
+    "tune C♯4 C♯4–F♯4 pure 0.00",
+    "tune G♯4 C♯4–G♯4 pure 0.00",
+    "raise F4 C4–F4 wide 2.37",
+    "tune B♭4 F4–B♭4 pure 0.00",
+    "tune E♭4 E♭4–B♭4 pure 0.00",
+    "check E♭4–G♯4 pure 0.00",
+  ]
+
+  expect sheet.lines().all(line => line.char_count() <= 80)
+}
+
+test "from a C fork with the wolf on C–G, the whole order goes down the circle" {
+  temperament = model.edited(:meantone, [:absorb(:c)])
+  sheet = text(Tuning { temperament, reference: Reference.c5(523.3) })
+  rows = order(sheet)
+  expect sheet.contains("A4 = 447.94 Hz") and rows[0] == "raise F4 C4–F4 wide 3.26"
+  expect rows[..11].map(row => row.words().list()[1]).join(" ")
+    == "F4 B♭4 E♭4 G♯4 C♯4 F♯4 B4 E4 A4 D4 G4"
+  expect rows[10..] == ["raise G4 D4–G4 wide 3.73", "check C4–G4 wide 16.35"]
+}
+
 test "the name is under the heading" {
   (absorber, name) = each((Note.g_sharp, "Vallotti"), (Note.c, "Untitled"))
   sheet = text(Tuning {
@@ -163,7 +201,7 @@ test "the last table has each note's own fifth and third, and how far they are f
 test "the pair that's only a check is the absorber's, wherever that is" {
   absorber = each(Note.all)
   temperament = model.edited(:meantone, [:absorb(absorber)])
-  sheet = text(Tuning { temperament, reference: Reference.a4(415) })
+  sheet = text(Tuning { temperament, reference: each(Reference.a4(415), Reference.c5(523.3)) })
   name = model.names_around_circle(7)[Int(absorber)]
   expect table_rows(sheet, "From pure")[11][..2] == ["check", model.keys_to_play(name)]
   expect sheet.contains("Leftover +41.06¢ (+3 S -1 P) goes to {name}, which is 35.68¢ wide.")
@@ -193,10 +231,14 @@ test "the titles say what's in each column" {
 
 // The tuner in the next test doesn't read the instructions, so change the two together.
 test "the instructions are to start each pair from pure" {
-  sheet = text(Tuning { temperament: Temperament.new(:equal), reference: Reference.a4(415) })
-  instructions = "Set A4 to the reference. Then, in this order, tune each pair pure, and raise or "
+  (reference, first) = each(
+    (Reference.a4(415), "Set A4 to the reference."),
+    (Reference.c5(523.3), "Set C4 a pure octave below the fork."),
+  )
+  sheet = text(Tuning { temperament: Temperament.new(:equal), reference })
+  expected = "FOURTHS {first} Then, in this order, tune each pair pure, and raise or "
     + "lower the note shown until it beats at the rate given."
-  expect sheet.words().list().join(" ").contains(instructions)
+  expect sheet.words().list().join(" ").contains(expected)
 }
 
 test "a tuner who does just what the sheet says ends up in the temperament" (
@@ -204,12 +246,15 @@ test "a tuner who does just what the sheet says ends up in the temperament" (
   edits: List<Edit>,
 ) {
   temperament = model.edited(preset, edits)
+  expect_sheet_leads_there(Tuning { temperament, reference: Reference.a4(415) }, "A4", 415.0)
+  expect_sheet_leads_there(Tuning { temperament, reference: Reference.c5(523.3) }, "C4", 261.65)
+}
+
+// The tuner sets one string from the fork, and can only tune by strings that are already set.
+fn expect_sheet_leads_there(tuning: Tuning, first_note: Str, first_hertz: F64) {
   var strings = Map<Text, F64>()
-  strings["A4"] = 415.0
-  for cells in table_rows(
-    text(Tuning { temperament, reference: Reference.a4(415) }),
-    "From pure",
-  )[..11] {
+  strings[first_note] = first_hertz
+  for cells in table_rows(text(tuning), "From pure")[..11] {
     (verb, some(note)) = cells[0].cut(' ') else panic("no note to tune")
     (low, some(high)) = cells[1].cut_text("–") else panic("no pair to play")
     (low_partial, high_partial) = if cells[2] == "fifth" { (3.0, 2.0) } else { (4.0, 3.0) }
@@ -219,6 +264,7 @@ test "a tuner who does just what the sheet says ends up in the temperament" (
       else => 0.0
     }
 
+    expect not strings.has(note)
     strings[note] = if note == high {
       (strings[low] * low_partial + pull) / high_partial
     } else {
@@ -227,7 +273,7 @@ test "a tuner who does just what the sheet says ends up in the temperament" (
   }
 
   // Each of up to eleven rates was rounded to a hundredth.
-  for note, hertz in model.frequencies(temperament, 415.0) {
+  for note, hertz in model.frequencies_at(tuning.temperament, tuning.reference) {
     expect (strings[note] - hertz).abs() < 0.05
   }
 }

@@ -10,18 +10,18 @@ pub data Move { note: Note, pair: Pair } where note == pair.low or note == pair.
 // Which way a string has to go from where its pair is pure.
 pub type Pull = lower | leave | raise
 
-// Works outward from A in both directions, as far as the absorber. That fifth is never tuned, since
-// it's what remains between the two ends.
-pub fn tuning_order(absorber: Note) -> List<Move> {
+// Works outward from `start` in both directions, as far as the absorber. That fifth is never tuned,
+// since it's what remains between the two ends.
+pub fn tuning_order(start: Note, absorber: Note) -> List<Move> {
   var moves = List<Move>()
-  fifths_above = (Int(absorber) - Int(Note.a)).floor_mod(12)
+  fifths_above = (Int(absorber) - Int(start)).floor_mod(12)
   for count in 0..fifths_above {
-    root = Note.a.fifths_up(count)
+    root = start.fifths_up(count)
     moves.push(Move { note: root.fifths_up(1), pair: Pair.for_fifth(root) })
   }
 
   for count in 1..12 - fifths_above {
-    root = Note.a.fifths_up(-count)
+    root = start.fifths_up(-count)
     moves.push(Move { note: root, pair: Pair.for_fifth(root) })
   }
 
@@ -68,10 +68,10 @@ pub proof fn a_fourth_is_pulled_as_its_fifth_is(temperament: Temperament, root: 
   pair.a_fourth_mirrors_its_fifth(temperament, root)
 }
 
-test "every note but A is tuned once, from one that's already in tune" {
-  absorber = each(Note.all)
-  var tuned = Set.of([Note.a])
-  for move in tuning_order(absorber) {
+test "every note but the first is tuned once, from one that's already in tune" {
+  (start, absorber) = (each(Note.a, Note.c), each(Note.all))
+  var tuned = Set.of([start])
+  for move in tuning_order(start, absorber) {
     expect not tuned.has(move.note) and (tuned.has(move.pair.low) or tuned.has(move.pair.high))
     expect move.pair != Pair.for_fifth(absorber)
     tuned.add(move.note)
