@@ -179,7 +179,7 @@ pub fn App.enter_answer(edit self) {
   var changed = copy @tuning
   match subject {
     :reference => changed.reference = read_reference(typed) else {
-      @notice = :refused("Type 100 to 1000 Hz, with up to 3 decimals.")
+      @notice = :refused("Type 100 to 1000 Hz, with up to 3 decimals. Only A or C may come first.")
       return
     }
     :name => changed.name = read_name(typed) catch problem {

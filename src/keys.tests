@@ -30,6 +30,8 @@ table Press   | keys: Str {
   oldest      | "ok\r"
   pitch_440   | "r440\r"
   pitch_392   | "r392.5\r"
+  fork_c440   | "rC440\r"
+  fork_c523   | "rc 523.3\r"
   pitch_kept  | "r0\r\x1b"
   name        | "nMine\r"
   other_name  | "n pequeño \r"
@@ -54,7 +56,12 @@ fn Amount.cents(self) -> F64 {
 }
 
 // What undo brings back. Fifths are numbered around the circle from C, so 8 is G♯–E♭.
-data Work { settings: [Amount; 12], absorber: Int = 8, reference: Text = "415", name: Text = "" }
+data Work {
+  settings: [Amount; 12],
+  absorber: Int = 8,
+  reference: (Text, Text) = ("A4", "415"),
+  name: Text = "",
+}
 
 // `is_lost` marks unsaved work that a starting point or a sheet has replaced since the last save.
 data Earlier { work: Work, is_lost: Bool }
@@ -63,7 +70,7 @@ data Earlier { work: Work, is_lost: Bool }
 type Response = nothing | asks_about_this | asks_about_earlier | quits
 
 // The folder starts with this sheet from an earlier run.
-const first_sheet = Work { settings: tempered([0], Amount { p: -70 }), reference: "440" }
+const first_sheet = Work { settings: tempered([0], Amount { p: -70 }), reference: ("A4", "440") }
 
 data Bench {
   work: Work = Work { settings: [Amount {}; 12] },
@@ -108,6 +115,10 @@ fn Work.title(self) -> Text {
   "Untitled"
 }
 
+fn Work.leftover_cents(self) -> F64 {
+  -pythagorean_cents - @settings.sum(setting => setting.cents())
+}
+
 fn Bench.is_unsaved(self, work: Work) -> Bool {
   safe = starts().map(((_, settings)) => Work { settings }) + @on_sheets
   not safe.any(other => other.settings == work.settings and other.absorber == work.absorber)
@@ -138,8 +149,10 @@ fn Bench.press(edit self, press: Press) {
       work = @folder[if press == :newest { @folder.size - 1 } else { 0 }]
       @on_sheets.push(work)
     }
-    :pitch_440 => work.reference = "440"
-    :pitch_392 => work.reference = "392.5"
+    :pitch_440 => work.reference = ("A4", "440")
+    :pitch_392 => work.reference = ("A4", "392.5")
+    :fork_c440 => work.reference = ("C5", "440")
+    :fork_c523 => work.reference = ("C5", "523.3")
     :name => work.name = "Mine"
     :other_name => work.name = "pequeño"
     :no_name => work.name = ""
@@ -175,9 +188,24 @@ fn response_shown(session: ui.Session, frame: Frame) -> Response {
   :nothing
 }
 
+// Whether `line` gives the name and the fork. After a C fork it has A4, which is three fifths above
+// C4 and an octave down.
+fn shows_top_row(line: Str, work: Work) -> Bool {
+  (fork, figure) = work.reference
+  rest = line.strip_prefix("Harpsichord Temperament Bench {work.title()} {fork} = {figure} Hz")
+    else return false
+  if fork == "A4" { return rest == "" }
+
+  leftover = if work.absorber < 3 { work.leftover_cents() } else { 0.0 }
+  cents = work.settings[..3].sum(setting => setting.cents()) + leftover
+  a4 = model.number(figure) / 2.0 * 1.5.powi(3) / 2.0 * (cents / 1200.0).exp2()
+  [",", "A4", "=", shown, "Hz"] = rest.words().list() else return false
+  shown.cut('.').1?.size == 2 and model.is_rounded(shown, a4)
+}
+
 // Whether `line` says what's left over, where it goes and what it makes of that fifth.
 fn shows_leftover(line: Str, work: Work) -> Bool {
-  leftover = -pythagorean_cents - work.settings.sum(setting => setting.cents())
+  leftover = work.leftover_cents()
   fifth = work.settings[work.absorber].cents() + leftover
   outcome = if fifth.abs() < 1e-8 {
     "pure"
@@ -209,8 +237,7 @@ fn expect_same_as_plain_bench(presses: [Press]) {
     }
 
     lines = frame.text().lines()
-    expect lines[0].words().list().join(" ")
-      == "Harpsichord Temperament Bench {bench.work.title()} A4 = {bench.work.reference} Hz"
+    expect shows_top_row(lines[0].words().list().join(" "), bench.work)
     expect shows_leftover(lines[1], bench.work)
     expect ui.highlighted_text(frame).contains(model.names_around_circle(7)[bench.selected])
 
@@ -228,8 +255,9 @@ test "the bench does what the plain one does, key by key" (presses: Presses) {
 }
 
 test "no key disturbs what it isn't for, once everything has been changed" {
-  changes = [Press.meantone, :absorb, :down, :coarser, :widen, :comma, :narrow, :pitch_440]
-  expect_same_as_plain_bench(changes + [:name, each(Press.all), :narrow, :undo, :undo])
+  changes = [Press.meantone, :absorb, :down, :coarser, :widen, :comma, :narrow]
+  pitch: Press = each(:pitch_440, :fork_c440)
+  expect_same_as_plain_bench(changes + [pitch, :name, each(Press.all), :narrow, :undo, :undo])
 }
 
 test "every size of step narrows by its own fraction of either comma" {

@@ -127,6 +127,32 @@ test "a sheet brings back its name, pitch, absorber and settings, and saves the 
     and run_from(moved.app, "uu").app.tuning == App.new().tuning
 }
 
+test "a sheet brings back its C fork, and saves the same again" {
+  before = run("rC523.3\rojj\rs")
+  saved = io.read_text("./tuning-sheet-1.txt")
+  expect saved.contains("\nA4 = 438.55 Hz.") and saved.contains("\nFork: C5 = 523.3 Hz\n")
+  expect run("o").rows()[4] == "1 Vallotti C5 = 523.3 Hz"
+
+  opened = run("ok\rs")
+  expect opened.app.tuning == before.app.tuning and io.read_text("./tuning-sheet-2.txt") == saved
+  expect opened.shows("Vallotti C5 = 523.3 Hz, A4 = 438.55 Hz")
+  expect run_from(opened.app, "u").app.tuning == App.new().tuning
+}
+
+test "a sheet with no fork's line brings back an A fork" {
+  put_sheet(1, old_sheet)
+  expect run("rC523.3\rok\r").shows("Bench Untitled A4 = 440 Hz * Leftover")
+}
+
+test "back on an A fork, a sheet is just what it was before there were C forks" {
+  _ = run("erC523.3\rra440\rs")
+  _ = run("er440\rs")
+  expect Fs.files["tuning-sheet-1.txt"] == Fs.files["tuning-sheet-2.txt"]
+
+  _ = run("rC523.3\rra440\r-s")
+  expect io.read_text("./tuning-sheet-3.txt").replace("Name: Untitled\n", "") == old_sheet
+}
+
 test "opening leaves the step and the selected fifth" {
   put_sheet(1, old_sheet)
   (before, after) = (run("c]]jjj").app, run("c]]jjjok\r").app)

@@ -29,5 +29,9 @@ pub fn Reference.text(self) -> Text {
 
 pub fn read_hertz(text: Str) -> ForkHertz? { ForkHertz.of(try Hertz.read(text.trim())) }
 
-// Reads what the tuner has typed.
-pub fn read_reference(typed: Str) -> Reference? { Reference.a4(try read_hertz(typed)) }
+// Reads what the tuner has typed: a figure, which may have its fork's letter before it.
+pub fn read_reference(typed: Str) -> Reference? {
+  text = typed.trim().lower_ascii()
+  if text.strip_prefix("c") is some(figure) { return Reference.c5(try read_hertz(figure)) }
+  Reference.a4(try read_hertz(text.trim_prefix("a")))
+}

@@ -13,3 +13,16 @@ test read_reference {
   "nan"      => none
   "1e99"     => none
 }
+
+test "a figure after C is C5, and after A is A4, in either case and with any spaces" {
+  (letter, fork) = each(("C", Fork.c), ("c", Fork.c), ("A", Fork.a), ("a", Fork.a))
+  (figure, hertz) = each(("100", ForkHertz(100)), ("523.251", 523.251), ("1000", 1000))
+  spaces = each("", " ", "   ")
+  expect read_reference("{spaces}{letter}{spaces}{figure}{spaces}") == Reference { fork, hertz }
+}
+
+test "after a letter, anything but a figure in range is refused" {
+  rest =
+    each("", "99.999", "1000.001", "523.2511", "-523", "C523", "A440", "♯554", "5 523", "4=440")
+  expect read_reference(each("C", "A") + rest) is none
+}

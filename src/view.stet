@@ -18,12 +18,12 @@ const roomy_rows = 20
 const program_title = "Harpsichord Temperament Bench"
 
 table question(subject: Subject) -> Str {
-  :reference => "Reference pitch of A4, in Hz"
+  :reference => "Reference pitch in Hz: 440 or A440 for A4, or C523.3 for a C fork's C5"
   :name      => "Name of this temperament"
 }
 
 table placeholder(subject: Subject) -> Str {
-  :reference => "such as 392, 415 or 440"
+  :reference => "such as 415 or C523.3"
   :name      => "up to 30 characters, or none to remove your name"
 }
 
@@ -266,7 +266,7 @@ fn answer_input(edit app: App) {
 
 // The program's title is left out unless there's room for it beside the whole name.
 fn title_line(tuning: Tuning) {
-  (name, reference) = (tuning.title(), tuning.reference.text())
+  (name, reference) = (tuning.title(), pitches_text(tuning))
   (gap, style) = (2, Style { bold: true })
   ui.column(height: :fixed(1), () => ui.with_size((columns, _) => ui.row(gap: gap, () => {
     room = columns - tui.display_width(name) - tui.display_width(reference) - 2 * gap
@@ -274,6 +274,11 @@ fn title_line(tuning: Tuning) {
     ui.label(name, Style { ..style, color: :cyan }, width: :fill)
     ui.label(reference, style)
   })))
+}
+
+fn pitches_text(tuning: Tuning) -> Text {
+  fork = tuning.reference.text()
+  if tuning.reference.fork == :a { fork } else { "{fork}, {tuning.a4_text()}" }
 }
 
 // This wraps, so that no part of it is ever cut off.

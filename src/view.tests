@@ -484,6 +484,67 @@ test "a refused reference can be corrected" {
   expect screen.contains("A4 = 440 Hz") and not screen.contains("Type 100")
 }
 
+test "the question shows how to type both forks, and goes on showing it after a refusal" {
+  screen = screen_after(each("r", "r5", "rG392\r"))
+  expect screen.contains("440 or A440 for A4, or C523.3 for a C fork's C5")
+  expect words(type_keys("r", (24, 8)).1).contains("such as 415 or C523.3")
+}
+
+fn shows(keys: Str, text: Str) -> Bool { words(type_keys(keys).1).contains(text) }
+
+test "a C fork outlasts a starting point, which moves A instead" {
+  expect shows("rC523.3\re", "equal temperament C5 = 523.3 Hz, A4 = 440.04 Hz * Leftover")
+  expect shows("rC523.3\re", "C4–G4 5th narrow 0.89 │")
+
+  keys = "rC523.3\rem"
+  expect shows(keys, "C5 = 523.3 Hz, A4 = 437.44 Hz") and quits_after(keys + "q")
+  expect shows(keys, "C4–G4 5th narrow 2.43 │") and shows(keys, "D4–G4 4th wide 3.64 │")
+}
+
+test "with a C fork, A moves with a fifth between C and A, and not with one beyond" {
+  expect shows("rc 512\r", "C5 = 512 Hz, A4 = 432.00 Hz")
+  expect shows("rc 512\r-", "C5 = 512 Hz, A4 = 431.51 Hz")
+  expect shows("rc 512\r-", "C4–G4 5th narrow 0.87 │")
+  expect shows("rc 512\r-jjjjjj-", "C5 = 512 Hz, A4 = 431.51 Hz")
+}
+
+test "changing forks can be undone, and alone doesn't make q ask" {
+  keys = "erC523.3\rra440\r"
+  expect shows(keys, "A4 = 440 Hz") and not shows(keys, "C5")
+  expect shows(keys + "u", "C5 = 523.3 Hz, A4 = 440.04 Hz")
+  expect shows(keys + "uu", "temperament A4 = 415 Hz")
+  expect type_keys("erC415\ru").0.tuning == type_keys("e").0.tuning
+  expect quits_after(each("rC523.3\rq", "-srC523.3\rq", keys + "q"))
+}
+
+test "a fork that's mistyped is refused, and left to be corrected" {
+  typed = each("C", "C99.999", "C1000.001", "C523.2511", "G392", "523.3C")
+  keys = "r{typed}\r"
+  expect type_keys(keys).0.mode == :asking(:reference, typed)
+  expect style_of("Type 100 to 1000 Hz, with up to 3 decimals. Only A or C", keys) == bold_red
+  expect type_keys(keys + escape).0 == App.new() and shows(keys + escape, "A4 = 415 Hz")
+  expect shows(keys + escape + "u", "There's nothing to undo.")
+}
+
+test "a name of 30 letters is whole at 80 columns, beside both pitches" {
+  name = each("m", "é", "e\u{301}").repeat(30)
+  top_row = screen_after("rC999.999\rn{name}\r").lines()[0]
+  expect top_row.contains(name) and top_row.ends_with("  C5 = 999.999 Hz, A4 = 843.75 Hz")
+}
+
+test "a narrow top row gives up the title, then the name, and then A4 before the C fork" {
+  top_rows = [84, 80, 44, 24].map(columns => {
+    Text(type_keys("rC523.3\rm", (columns, 24)).1.text().lines()[0])
+  })
+
+  expect top_rows == [
+    "Harpsichord Temperament Bench  quarter-comma meantone  C5 = 523.3 Hz, A4 = 437.44 Hz",
+    "quarter-comma meantone                             C5 = 523.3 Hz, A4 = 437.44 Hz",
+    "quarter-comm…  C5 = 523.3 Hz, A4 = 437.44 Hz",
+    "…  C5 = 523.3 Hz, A4 = …",
+  ]
+}
+
 test "s saves the sheet for what's on the screen, once, and names the file" {
   (app, frame) = type_keys("mr440\rs")
   expect frame.text().contains("Saved the sheet as tuning-sheet-1.txt.")

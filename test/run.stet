@@ -77,6 +77,16 @@ fn main() {
   wait_for(terminal, edit screen, "Saved the sheet as tuning-sheet-1003.txt.")
   if io.read_text("tuning-sheet-1003.txt") != saved { panic("it opened as another tuning") }
 
+  // So does one from a C fork, whose A4 is then far past any fork's range.
+  terminal.add("rC1000\rs".bytes)
+  wait_for(terminal, edit screen, "Saved the sheet as tuning-sheet-1004.txt.")
+  terminal.add("r415\rojjjj\rs".bytes)
+  wait_for(terminal, edit screen, "Saved the sheet as tuning-sheet-1005.txt.")
+  wait_for(terminal, edit screen, "C5 = 1000 Hz, A4 = 1234.16 Hz")
+  if io.read("tuning-sheet-1005.txt") != io.read("tuning-sheet-1004.txt") {
+    panic("the C fork's sheet opened as another tuning")
+  }
+
   terminal.add("-eq".bytes)
   wait_for(terminal, edit screen, "Earlier work isn't saved")
   terminal.add("q".bytes)
