@@ -8,6 +8,8 @@ import ./temperament { Temperament }
 
 spec fn octave() -> Int { 1200 * 840 * 100_000_000_000_000_000 }
 
+pub spec fn semitone() -> Int { octave() / 12 }
+
 // How far a string's nth partial is above its fundamental, for those that a tuner listens to. The
 // odd ones follow from what the commas are: 3^12 / 2^19, and 3^4 / (2^4 × 5).
 pub spec fn harmonic(number: Int) -> Int {
@@ -24,11 +26,11 @@ pub spec fn harmonic(number: Int) -> Int {
 
 // How far a note of the middle octave is above A4, given its offset from equal temperament.
 pub spec fn pitch(note: Note, offset: Commas) -> Int {
-  (note.semitone - Note.a.semitone) * (octave() / 12) + offset.height()
+  (note.semitone - Note.a.semitone) * semitone() + offset.height()
 }
 
-// The notes are the temperament's: A4 is at the reference, and going up from each note to the next
-// around the circle, all twelve times, is a ratio of 3 to 2 and that fifth's own tempering.
+// The notes are the temperament's: they're measured from A4, and going up from each note to the
+// next around the circle, all twelve times, is a ratio of 3 to 2 and that fifth's own tempering.
 pub proof fn the_notes_make_the_fifths(temperament: Temperament, root: Note) {
   spec top = root.fifths_up(1)
   spec wrap = if top.semitone < root.semitone { octave() } else { 0 }

@@ -1,6 +1,6 @@
 // A temperament at a reference pitch: the frequencies of its notes, and the beats between them.
 import ./commas { Commas, Width }
-import ./heights { harmonic, pitch }
+import ./heights { harmonic, pitch, semitone }
 import ./names { Name, default_name }
 import ./notes { Note }
 import ./pair { Pair }
@@ -33,8 +33,22 @@ pub fn Tuning.a4_text(self) -> Text {
 // How far `note` is above the key that's set from the fork: so many equal semitones, and an amount
 // more. Every frequency comes from here.
 pub fn Tuning.above_fork(self, note: Note) -> (Int, Commas) {
+  // The fork's own key never moves, whatever the temperament.
+  claim if note == (if @reference.fork == :c { Note.c } else { Note.a }) {
+    result.0 == 0 and result.1 == Commas {}
+  }
+
   start = @reference.fork.note
   (note.semitone - start.semitone, @temperament.offset(note).minus(@temperament.offset(start)))
+}
+
+// The fork changes no interval: any two notes are as far apart as the temperament has them.
+pub proof fn the_fork_changes_no_interval(tuning: Tuning, low: Note, high: Note) {
+  spec (from, to) = (tuning.above_fork(low), tuning.above_fork(high))
+  spec temperament = tuning.temperament
+
+  claim (to.0 - from.0) * semitone() + to.1.height() - from.1.height()
+    == pitch(high, temperament.offset(high)) - pitch(low, temperament.offset(low))
 }
 
 // The frequency of `note` in the middle octave, in Hz.

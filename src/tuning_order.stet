@@ -13,19 +13,48 @@ pub type Pull = lower | leave | raise
 // Works outward from `start` in both directions, as far as the absorber. That fifth is never tuned,
 // since it's what remains between the two ends.
 pub fn tuning_order(start: Note, absorber: Note) -> List<Move> {
+  // Each note but the first is tuned once, and the first is left as the fork set it.
+  claim every note: Note {
+    times_tuned(result, note) == if note == start { 0 } else { 1 }
+  }
+
+  claim goes_by_tuned_notes(start, result)
+
   var moves = List<Move>()
   fifths_above = (Int(absorber) - Int(start)).floor_mod(12)
   for count in 0..fifths_above {
+    invariant has_tuned(start, moves, count, 0) and goes_by_tuned_notes(start, moves)
+
     root = start.fifths_up(count)
     moves.push(Move { note: root.fifths_up(1), pair: Pair.for_fifth(root) })
   }
 
   for count in 1..12 - fifths_above {
+    invariant has_tuned(start, moves, fifths_above, count - 1) and goes_by_tuned_notes(start, moves)
+
     root = start.fifths_up(-count)
     moves.push(Move { note: root, pair: Pair.for_fifth(root) })
   }
 
   moves
+}
+
+spec fn times_tuned(moves: [Move], note: Note) -> Int { moves.count(move => move.note == note) }
+
+// Whether the other note of each move's pair is `start`, or was tuned by an earlier move.
+spec fn goes_by_tuned_notes(start: Note, moves: [Move]) -> Bool {
+  every at, move in moves {
+    spec other = if move.note == move.pair.low { move.pair.high } else { move.pair.low }
+    other == start or times_tuned(moves[..at], other) > 0
+  }
+}
+
+// Whether the moves tune so many notes up the circle from `start` and so many down, once each.
+spec fn has_tuned(start: Note, moves: [Move], up: Int, down: Int) -> Bool {
+  every note: Note {
+    spec fifths = (Int(note) - Int(start)).floor_mod(12)
+    times_tuned(moves, note) == if 1 <= fifths <= up or fifths >= 12 - down { 1 } else { 0 }
+  }
 }
 
 pub fn Move.pull(self, temperament: Temperament) -> Pull {

@@ -116,6 +116,9 @@ fn press(edit app: App, key: Key) {
     == (key is :char('p' | 'e' | 'm') or sheet_file.save returned _)
   claim if app.notice is some(:refused(_)) { app.has_refused(old app) }
 
+  // Only u can change the fork or its figure from here, so no change to the temperament does.
+  claim if key is not :char('u') { app.tuning.reference == (old app).tuning.reference }
+
   was_asked = app.notice is some(:quit_question(_))
   app.notice = none
   match key {
@@ -164,6 +167,9 @@ fn press_in_picker(edit app: App, key: Key) {
   }
 
   claim if app.notice is some(:refused(_)) { app.mode is :picking(_) }
+
+  // Only a sheet brings its own fork.
+  claim app.tuning.reference == before.tuning.reference or sheet_file.open returned _
 
   // Unsaved work that's replaced is marked, and earlier marks stay, but for the sheet's own work.
   claim if app.notice is some(:done(_)) {
