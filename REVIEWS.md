@@ -53,3 +53,64 @@ All of it was typed into the built program.
 - Replacing work and getting it back, 10,000 changes in one run, and resizing down to 1 by 1.
 
 I didn't try saving on a shared folder, which README.md warns of.
+
+## 2027-01-06, a second review, at d9b520e
+Two more small bugs, each a sheet that's wrongly refused. Again I found no wrong beat rate or width,
+and no panic. The code hasn't changed, so the three bugs above are still open.
+
+Inputs start as above. "The sheet" is the tuning-sheet-1.txt that `-s` saves, and `ok⏎` opens it.
+
+### Bugs, worst first
+1. **A note between a sheet's tables can stop it from opening, for a reason that's false.**
+   - Input: add the line `F4 string is false, so count F–C twice` above the sheet's "THIRDS AND
+     SIXTHS", and open it.
+   - Right answer: it opens. README.md offers notes only at the end, but NOTES.md says that only the
+     name, pitch, leftover and fifths' commas count. Each of those is still there, once.
+   - It did: "Can't open tuning-sheet-1.txt: it has no row for C–G.", though that row is untouched.
+     With `The ` before the same note, it opens.
+   - Likewise, `C4 drifts, so check C–G again` there gets "it gives C–G twice". Sorting the last
+     table's rows by pitch, with no note added, gets "it has no row for G–D".
+2. **A sheet whose lines end in CR alone doesn't open.** Few editors save that way now.
+   - Input: change every LF in the sheet to CR, and open it.
+   - Right answer: it opens, since NOTES.md says that line endings don't count. The ticket asked only
+     for Windows endings, which work.
+   - It did: "Can't open tuning-sheet-1.txt: it has no pitch."
+
+The first review's bug 1 goes further than it says. `  was -1/6 P` at the end of the G–D row is
+refused in the same way. `  très bien` in Latin-1 at the end of the F–C row gets "F–C isn't UTF-8
+text", though it's fine on the next line.
+
+### For the owner to decide
+- An A fork's sheet with the note `Fork: C5 = 523.3 Hz next time` between its tables opens with that
+  C fork, at A4 = 441.04 Hz in place of 415. Only the top row shows it.
+- Doing as `q` says can lose work. `-e-q` says "This isn't saved. Press s to save a sheet", and
+  nothing of the work that `e` replaced. `sq` then quits without that work. This is the gap of `-esq`
+  above, but here the program suggests the `s`.
+- Holding `q` down answers its own question, and the work is gone.
+- A deleted sheet's number is used again. Save three, delete the first and save again: the newest is
+  sheet 1, at the foot of the list, and may share its number with an old printout.
+- A name that's only a zero-width space (U+200B) is taken, and leaves the name blank in the top row,
+  the list and the sheet.
+- With 16 colors, as under TERM=xterm, orange becomes the wolf's red. Thirds of +21.51 and +41.06
+  cents then have one color, though the wolf is bold.
+- A sheet that an editor has saved as UTF-16 is refused with "it has no pitch".
+
+### What I tried
+All of it was typed into the built program, in tmux.
+- 300 runs of random keys, with saving, opening, naming, both forks and undo, on screens from 80 to
+  200 columns wide. On 900 screens, the name and the table's cents, widths and rates, the thirds' too,
+  agreed with a separate model. In every run, `q` quit or asked just as NOTES.md says.
+- 120 sheets saved by builds of three earlier versions (550a5cc, d2b54f3 and 9996a1d). Each opened
+  over a C fork, and saved again byte for byte, but for the name's line. The same keys still save
+  that same sheet.
+- About 25 edited sheets: notes that resemble the sheet's own lines, tabs, indenting, other encodings
+  and line endings. Sheet numbers with leading zeros or 90 digits, and a dangling link in a save's way.
+- 20 names with other scripts, emoji, invisible characters or look-alike letters. Each that was taken
+  came back from its sheet.
+- Saves that fail, in a folder that can't be written and past a limit on file size. Each was refused,
+  left no part of a sheet, and kept `q` asking.
+- Pastes at the bench, clicks, Tab and editing keys in a question, Ctrl-Z and a resize in the middle of
+  an answer, signals, a closed terminal, no terminal, no color, and questions on screens down to 24
+  by 8.
+
+Saving on a shared folder is still untried, since I had none.
