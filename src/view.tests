@@ -622,8 +622,20 @@ test "u brings back the work that was replaced, and q then asks about that" {
   expect not quits_after("-equq") and screen_after("-equq") == screen_after("-q")
 }
 
-test "q doesn't ask if no unsaved work was replaced, or after a save, or once it's all undone" {
-  expect quits_after(each("eq", "-seq", "-esq", "-euuq", "-+eq", "r440\req"))
+test "q doesn't ask if no unsaved work was replaced, or once that work is saved or all undone" {
+  expect quits_after(each("eq", "-seq", "-eusq", "-ep-sq", "-euuq", "-+eq", "r440\req"))
+}
+
+test "saving another temperament leaves replaced work unsaved" {
+  keys = each("-es", "-o\rs", "-e-mus", "-e-qs")
+  expect not quits_after(keys + "q") and quits_after(keys + "qq")
+  expect screen_after(keys + "q").contains("Earlier work isn't saved: u goes back to it")
+}
+
+test "q asks once about both the bench and replaced work, and doing as it says saves both" {
+  expect shows("-e-q", "This isn't saved, nor is earlier work: s saves, u undoes, q again quits.")
+  expect not quits_after("-e-q") and quits_after("-e-qq")
+  expect shows("-e-qsquu", "C4–G4 5th narrow 0.83") and quits_after("-e-qsquusq")
 }
 
 test "q asks until the first of several replacings is undone" {
