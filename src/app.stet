@@ -70,6 +70,14 @@ pub spec fn App.has_marked(self, before: App, others: [Replaced]) -> Bool {
       == others + [Replaced { temperament: before.tuning.temperament, at: before.history.size }]
 }
 
+// Whether all the work that had been replaced is still marked, or is on a sheet, or has been gone
+// back to.
+pub spec fn App.has_forgotten_nothing(self, before: App) -> Bool {
+  every work in before.replaced {
+    @replaced.has(work) or @on_sheets.has(work.temperament) or @history.size <= work.at
+  }
+}
+
 // Whether the selected fifth has moved by one step, up if `sign` is 1 and down if it's -1. If
 // that's past the limit, or the fifth is the absorber, the step has to be refused.
 spec fn App.stepped_or_refused(self, before: App, sign: Int) -> Bool {

@@ -63,11 +63,11 @@ data Work {
   name: Text = "",
 }
 
-// `is_lost` marks unsaved work that a starting point or a sheet has replaced since the last save.
+// `is_lost` marks unsaved work that a starting point or a sheet has replaced.
 data Earlier { work: Work, is_lost: Bool }
 
 // What the last key brought up.
-type Response = nothing | asks_about_this | asks_about_earlier | quits
+type Response = nothing | asks_about_this | asks_about_earlier | asks_about_both | quits
 
 // The folder starts with this sheet from an earlier run.
 const first_sheet = Work { settings: tempered([0], Amount { p: -70 }), reference: ("A4", "440") }
@@ -124,8 +124,18 @@ fn Bench.is_unsaved(self, work: Work) -> Bool {
   not safe.any(other => other.settings == work.settings and other.absorber == work.absorber)
 }
 
+fn Bench.response_to_first_q(self) -> Response {
+  has_lost_work = @earlier.any(before => before.is_lost and @is_unsaved(before.work))
+  match (@is_unsaved(@work), has_lost_work) {
+    (true, true) => :asks_about_both
+    (true, false) => :asks_about_this
+    (false, true) => :asks_about_earlier
+    (false, false) => :quits
+  }
+}
+
 fn Bench.press(edit self, press: Press) {
-  was_asked = replace(edit @response, :nothing) is :asks_about_this | :asks_about_earlier
+  was_asked = replace(edit @response, :nothing) is not :nothing | :quits
   var work = copy @work
   parts = 840 / @divisor * if press == :narrow { -1 } else { 1 }
   divisors = [2, 3, 4, 5, 6, 7, 8, 12, 24]
@@ -160,13 +170,8 @@ fn Bench.press(edit self, press: Press) {
     :save => {
       @folder.push(work)
       @on_sheets.push(work)
-      for edit before in @earlier { before.is_lost = false }
     }
-    :quit if not was_asked and @is_unsaved(@work) => @response = :asks_about_this
-    :quit
-      if not was_asked and @earlier.any(before => before.is_lost and @is_unsaved(before.work)) =>
-        @response = :asks_about_earlier
-    :quit => @response = :quits
+    :quit => @response = if was_asked { :quits } else { @response_to_first_q() }
     :undo => {
       if @earlier.pop() is some(before) { @work = before.work }
       return
@@ -184,6 +189,7 @@ fn Bench.press(edit self, press: Press) {
 fn response_shown(session: ui.Session, frame: Frame) -> Response {
   if session.has_quit() { return :quits }
   if frame.text().contains("This isn't saved.") { return :asks_about_this }
+  if frame.text().contains("This isn't saved, nor is earlier work") { return :asks_about_both }
   if frame.text().contains("Earlier work isn't saved") { return :asks_about_earlier }
   :nothing
 }

@@ -98,12 +98,14 @@ fn press(edit app: App, key: Key) {
   claim (app.notice is some(:quit_question(_))) == (key is :char('q') and should_ask)
   claim (ui.quit called) == (key is :char('q') and not should_ask)
 
-  // Unsaved work is marked just when a starting point replaces it. The mark stays until a sheet is
-  // saved, or u goes back to that work.
+  claim app.has_forgotten_nothing(old app)
+
+  // Unsaved work is marked just when a starting point replaces it. The mark stays until that work
+  // is saved, or u goes back to it.
   claim if key is :char('p' | 'e' | 'm') and (old app).has_unsaved_work() {
     app.has_marked(old app, (old app).replaced)
   } else if sheet_file.save returned _ {
-    app.replaced.is_empty()
+    app.replaced == (old app).replaced.filter(work => work.temperament != app.tuning.temperament)
   } else if key is :char('u') {
     app.replaced == (old app).replaced.filter(work => work.at < app.history.size)
   } else {
@@ -170,6 +172,8 @@ fn press_in_picker(edit app: App, key: Key) {
 
   // Only a sheet brings its own fork.
   claim app.tuning.reference == before.tuning.reference or sheet_file.open returned _
+
+  claim app.has_forgotten_nothing(before)
 
   // Unsaved work that's replaced is marked, and earlier marks stay, but for the sheet's own work.
   claim if app.notice is some(:done(_)) {
