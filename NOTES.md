@@ -17,8 +17,8 @@
 6. Saving a sheet never destroys a file, and I'm told if it wasn't saved.
 7. No keys take a fifth's own setting or the reference pitch past its limit, and a refused key
    leaves the tuning as it was.
-8. If a starting point or an opened sheet has replaced unsaved work since my last save, and I
-   haven't undone that, `q` asks before it quits.
+8. `q` asks before it quits while there's replaced work that I haven't gone back to, saved or
+   opened.
 9. A refusal is shown in the refusal's style, bold red, and never in the green of something done.
 10. Any sheet that the program has ever saved within today's limits opens as exactly the tuning
     that it was saved from.
@@ -57,10 +57,9 @@
   any time in this run. A change of reference pitch or of name alone doesn't make it ask, and Ctrl-C
   never asks.
 - `q` also asks once if a starting point or an opened sheet has replaced such a temperament. That
-  lasts until every such replacing is undone, or any sheet is saved. A failed save doesn't end it.
-  Nor does opening a sheet, except that replaced work isn't unsaved once I've opened a sheet with
-  that very temperament. If what's on the bench isn't unsaved, the question says that earlier work
-  isn't saved, and that `u` goes back to it. That takes one `u` for each change since.
+  work stays unsaved until I undo the replacing, or save or open a sheet of that very temperament,
+  whatever its name and pitch. A failed save doesn't count. The question mentions earlier work and
+  `u`, and also `s` if the bench is unsaved too. Going back takes one `u` for each change since.
 - A name is asked for as the pitch is, starting from an empty field. A letter with its accents is
   one character, however it was typed. A name with a control character, such as a pasted tab, is
   refused, since it couldn't be shown as it is.

@@ -29,7 +29,7 @@ pub data App {
   history: List<Tuning> = [],
   // The temperament of each sheet that has been saved or opened in this run.
   on_sheets: List<Temperament> = [],
-  // What has been replaced since the last save, unless it's been brought back or found on a sheet.
+  // What has been replaced, and hasn't since been gone back to, saved or opened.
   replaced: List<Replaced> = [],
   // The root of the fifth that the keys act on.
   selected: Note = :c,
@@ -155,11 +155,16 @@ pub fn App.open(edit self, file_name: Str, tuning: Tuning) {
   claim @history == if tuning == old @tuning { old @history } else { old @history + [old @tuning] }
 
   // This comes first, since work that's on this very sheet isn't lost by opening it.
-  @on_sheets.push(tuning.temperament)
-  @replaced.retain(work => work.temperament != tuning.temperament)
+  @record_sheet(tuning.temperament)
 
   @replace_tuning(tuning)
   @notice = :done("Opened {file_name}.")
+}
+
+// A sheet has been saved or opened. That makes its own temperament safe, and no other.
+pub fn App.record_sheet(edit self, temperament: Temperament) {
+  @on_sheets.push(temperament)
+  @replaced.retain(work => work.temperament != temperament)
 }
 
 fn App.replace_tuning(edit self, tuning: Tuning) {

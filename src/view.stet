@@ -225,14 +225,14 @@ fn open_sheet(edit app: App, number: Str) {
   app.open(name, tuning)
 }
 
+// Each question fits in three rows of the narrowest screen.
 fn ask_or_quit(edit app: App) {
-  if app.has_unsaved_work() {
-    app.notice = :quit_question("This isn't saved. Press s to save a sheet, or q again to quit.")
-  } else if not app.replaced.is_empty() {
-    app.notice = :quit_question("Earlier work isn't saved: u goes back to it, and q again quits.")
-  } else {
-    ui.quit()
-  }
+  app.notice = :quit_question(match (app.has_unsaved_work(), not app.replaced.is_empty()) {
+    (true, true) => "This isn't saved, nor is earlier work: s saves, u undoes, q again quits."
+    (true, false) => "This isn't saved. Press s to save a sheet, or q again to quit."
+    (false, true) => "Earlier work isn't saved: u goes back to it, and q again quits."
+    (false, false) => return ui.quit()
+  })
 }
 
 fn save_sheet(edit app: App) {
@@ -252,8 +252,7 @@ fn save_sheet(edit app: App) {
     return
   }
 
-  app.on_sheets.push(app.tuning.temperament)
-  app.replaced.clear()
+  app.record_sheet(app.tuning.temperament)
   app.notice = :done("Saved the sheet as {name}.")
 }
 

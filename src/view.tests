@@ -197,6 +197,12 @@ test "the question about earlier work gets the same room as the other" {
   for columns in [24, 40, 80] { expect_room_for_what_matters(edit app, columns) }
 }
 
+test "so does the question about both" {
+  var app = type_keys(each("-e-q", "-m-q", "-p" + ugly_keys + "q")).0
+  expect app.notice is some(:quit_question(message)) and message.contains("nor is earlier work")
+  for columns in [24, 40, 80] { expect_room_for_what_matters(edit app, columns) }
+}
+
 test "a screen of any size can be drawn" (columns: u8, rows: u8) {
   _ = type_keys("m", (Int(columns), Int(rows)))
 }
