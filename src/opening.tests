@@ -40,7 +40,7 @@ fn Outcome.rows(self) -> List<Text> {
   lines[..lines.find_where(line => line == "" or line.starts_with("─")) else lines.size]
 }
 
-fn put_sheet(number: Int, text: Str) { io.save("./tuning-sheet-{number}.txt", text) }
+fn put_sheet(number: Int, text: [u8]) { io.save("./tuning-sheet-{number}.txt", text) }
 
 test "the four starting points open, at the pitch that's set, and aren't unsaved work" {
   (keys, top_row, one, other) = each(
@@ -164,6 +164,46 @@ test "a sheet from before there were names opens, also with Windows line endings
   opened = run("ojjjj\r")
   expect opened.shows("Untitled A4 = 440 Hz * Leftover -21.51¢ (-11/12 P) goes to G♯–E♭")
   expect opened.shows("C4–G4 5th narrow 0.88") and opened.app.tuning == run("r440\r-").app.tuning
+}
+
+// The sheet that `keys` save in an empty folder.
+fn sheet_from(keys: Str) -> Text {
+  _ = run(keys)
+  io.read_text("./tuning-sheet-1.txt")
+}
+
+test "notes after the last table's rows don't count, and don't hide a change to a row" {
+  saved = sheet_from("-s")
+  noted = saved.bytes
+    .replace("\nD4 ", "  was -1/6 P\nD4 ")
+    .replace("\nE4 ", concat(["  tr", [0xe8], "s bien\nE4 "]))
+    .replace("F–A    +19.55", "F–A    +19.55  try -1/6 P next time")
+  expect ["was", "bien", "try"].all(word => noted.contains(word))
+
+  put_sheet(1, noted)
+  opened = run("ok\rs")
+  expect opened.shows("Untitled A4 = 415 Hz * Leftover") and opened.shows("C4–G4 5th narrow 0.83")
+  expect io.read_text("./tuning-sheet-2.txt") == saved
+
+  put_sheet(1, noted.replace("-1/12 P", "-1/6 P"))
+  expect run("ok\r").shows("its fifths don't close the circle.")
+}
+
+const notes_between_tables: List<Text> = [
+  "F4 string is false, so count F–C twice",
+  "C4 drifts, so check C–G again",
+  "Fork: C5 = 523.3 Hz next time",
+  "A4 = 442 Hz next time",
+  "Name: ask the client",
+  "Leftover wire is in the case",
+]
+
+test "notes between the tables don't count, with either fork" {
+  (keys, pitch) = each(("-s", "A4 = 415 Hz"), ("rC512\r-s", "C5 = 512 Hz"))
+  notes = each(notes_between_tables + [notes_between_tables.join("\n")])
+  put_sheet(1, sheet_from(keys).replace("THIRDS AND", "{notes}\nTHIRDS AND"))
+  expect run("ok").selected_row() == "> 1 Untitled {pitch}"
+  expect run("ok\r").app.tuning == run(keys).app.tuning
 }
 
 test "a spoiled sheet is marked, and refused by name, and changes nothing" {
