@@ -26,6 +26,8 @@
 12. No temperament goes by the name of a starting point that it isn't.
 13. With a C fork, no change to the temperament moves C.
 14. With either fork, a sheet has me tune each other note once, from one that's already in tune.
+15. A note in a place that README.md calls safe never changes whether a sheet opens, or what it
+    opens as.
 
 ## Other rules
 - The middle octave is C4 to B4, from middle C up.
@@ -72,8 +74,10 @@
   so, and still has the starting points. A sheet's row gives the pitch of its fork alone.
 - Enter reads a sheet again, so it opens what the file holds now. Opening leaves the step and the
   selected fifth, is reported as done, and takes one `u` to undo.
-- Only a sheet's name, pitch, leftover with its fifth, and twelve fifths' commas count. Line endings
-  don't, nor does anything after the last table's F–C row.
+- Only a sheet's name, pitch, leftover with its fifth, and twelve fifths' commas count. Outside the
+  places that README.md calls safe, a note that reads as one of those is taken for it.
+- A heading may have spaces around it. A sheet that has lost FIFTHS AND FOURTHS or THE TEMPERAMENT
+  still opens, but then has no safe place between them.
 - A sheet's pitch is on its "Fork:" line, which has to give C5, and then its "A4 = " line doesn't
   count. A sheet with no such line opens with an A fork, whichever fork was on the bench.
 - A sheet can't be opened if it can't be read, lacks any of those but the name, gives one twice, has

@@ -59,7 +59,8 @@ fn with_note(text: Str, note: [u8], gap: Str, ending: Str) -> List<u8> {
     if is_between and not is_heading(note) { noted.extend(concat([note, ending])) }
   }
 
-  noted + note
+  // Without its F–C row a sheet hasn't ended, and the next line may be that row.
+  if text.contains("\nF4 ") { noted + note } else { noted }
 }
 
 // No note may make up for what a sheet has lost. The first loses nothing, and the last two nothing

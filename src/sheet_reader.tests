@@ -118,6 +118,32 @@ test refusal {
   "-1/12 P", "+1 S -1/12 P"                 => "its fifths don't close the circle"
 }
 
+test "outside the safe places, a note that reads as part of the sheet counts" {
+  expect refusal("FIFTHS AND", "A4 = 442 Hz\nFIFTHS AND") == "it gives the pitch twice"
+  expect refusal("P is the", "A4 = 442 Hz\nP is the") == "it gives the pitch twice"
+  expect refusal("\nG4 ", "\nC4 drifts, so check C–G again\nG4 ") == "it gives C–G twice"
+  expect refusal("0.00  G–B", each("was -1/6 P 0.00 G–B", "0.00 was -1/6 P G–B"))
+    == "its G–D isn't an amount that the keys can make"
+}
+
+test "a row that has lost its third's cents still takes a note" {
+  row_end = each("0.00", "0.00  G–B", "0.00  G–B ?")
+  expect read_sheet(old_sheet.replace("0.00  G–B    +21.51", "{row_end} was -1/6 P"))
+    == old_tuning()
+}
+
+test "a sheet opens without a heading or with a spare one, and with another sheet at its end" {
+  heading = each("FIFTHS AND FOURTHS", "THE TEMPERAMENT")
+  edited = each(old_sheet.replace(heading, ""), "{heading}\n{old_sheet}")
+  expect read_sheet(edited + each("", old_sheet.replace("-1/12 P", "0"))) == old_tuning()
+}
+
+test "a line that has more than a heading is only a note" {
+  line = each("THE TEMPERAMENT is sour", "see THE TEMPERAMENT", "FIFTHS AND FOURTHS first")
+  notes = "Name: one\n{line}\nName: two\n"
+  expect read_sheet(old_sheet.replace("THIRDS AND", notes + "THIRDS AND")) == old_tuning()
+}
+
 test "a fifth past its limit is refused, even if the circle closes" {
   spoiled = old_sheet.replace("-1/12 P", "-61/12 P").replace("-11/12 P", "+49/12 P")
   expect read_sheet(spoiled) fails BadSheet { reason: "a fifth's own setting is past 5 commas" }
