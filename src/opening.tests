@@ -71,6 +71,21 @@ test "the list has the starting points, then the sheets from the highest number,
   ]
 }
 
+test "the newest sheet is listed first, even if an older one has been deleted" {
+  _ = run("-s-s-s")
+  io.remove("./tuning-sheet-1.txt")
+  expect run("nNewest\r-s").shows("Saved the sheet as tuning-sheet-4.txt.")
+  expect run("o").rows()[4..]
+    == ["4 Newest A4 = 415 Hz", "3 Untitled A4 = 415 Hz", "2 Untitled A4 = 415 Hz"]
+}
+
+test "a spoiled sheet's number counts toward the next, and another file's doesn't" {
+  put_sheet(2, old_sheet)
+  put_sheet(9, "")
+  io.save("./notes-50.txt", "")
+  expect run("s").shows("Saved the sheet as tuning-sheet-10.txt.")
+}
+
 test "a row's pitch stays in view beside a long name" {
   _ = run("n{each("é", "調").repeat(30)}\rr999.999\rs")
   expect run("ok", (each(44, 80), 24)).selected_row().ends_with(" A4 = 999.999 Hz")
