@@ -19,6 +19,32 @@ test "a name that a folder has is passed over, and a gap in the numbers is used"
   expect io.read_text("./tuning-sheet-3.txt") == ""
 }
 
+type FolderChange = save | delete(u8) | add_spoiled(u8) | add_padded(u8) | add_other(u8)
+type FolderChanges = List<FolderChange> where it.size <= 12
+
+test "whatever has come and gone, a new sheet is listed first, and destroys no file" (
+  changes: FolderChanges,
+) {
+  for change in changes + [FolderChange.save] {
+    before = list().map(sheet => sheet.number)
+    match change {
+      :delete(at) => if not before.is_empty() {
+        io.remove("./{file_name(before[at % before.size])}")
+      }
+      :add_spoiled(number) => io.save("./tuning-sheet-{number}.txt", "spoiled")
+      :add_padded(number) => io.save("./tuning-sheet-00{number}.txt", old_sheet)
+      :add_other(number) => io.save("./tuning-sheet-+{number}.txt", old_sheet)
+      :save => {
+        highest = (before.first() else "0").to_int() else panic("these numbers are small")
+        var files = copy Fs.files
+        files[save("new")] = copy "new".bytes
+        expect list().map(sheet => sheet.number) == ["{highest + 1}"] + before
+        expect Fs.files == files
+      }
+    }
+  }
+}
+
 test "sheets that are saved at the same moment each get a file" {
   sheets = ["pure", "equal", "meantone"]
   names = simulate(only: [], () => tasks.map(sheets, sheet => save(sheet)))
