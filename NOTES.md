@@ -14,7 +14,8 @@
    the screen and on a sheet.
 5. "Wide" and "narrow" are true of the two notes named. A narrow fifth that's turned into a fourth
    is a wide fourth, with the fourth's own rate.
-6. Saving a sheet never destroys a file, and I'm told if it wasn't saved.
+6. Saving a sheet never destroys a file, even when two runs save at once, and I'm told if it wasn't
+   saved.
 7. No keys take a fifth's own setting or the reference pitch past its limit, and a refused key
    leaves the tuning as it was.
 8. `q` asks before it quits while there's replaced work that I haven't gone back to, saved or
@@ -69,6 +70,7 @@
   spacing or invisible characters differ. A sheet with one of them opens without my name.
 - The name stays through changes to fifths, absorber and pitch, and naming can be undone.
 - If the top row is short of room, the program's title gives way first, and then the name.
+- A new sheet's number is too large to use if it's past 9,223,372,036,854,775,807.
 - The list that `o` shows takes the place of the fifths, below the leftover. It goes around from its
   last row to its first, and ignores the bench's other keys. If the folder can't be listed, it says
   so, and still has the starting points. A sheet's row gives the pitch of its fork alone.

@@ -15,15 +15,20 @@ fn number_in(name: Str) -> Text? {
   Text(number)
 }
 
-// Every sheet in the folder, highest number first.
-pub fn list() -> List<Listed> {
-  claim never uses files except [io.list_names, open]
-
+// The numbers of the sheets in the folder, highest first.
+fn list_numbers() -> List<Text> {
   var numbers = io.list_names(".").filter_map(name => number_in(name))
 
   // They're compared as digits, since a number may be too large for an Int.
   numbers.sort_by(number => (number.trim_start_chars("0").size, number.trim_start_chars("0")))
-  numbers.reversed().map(number => Listed { number, tuning: open(number) catch _ { none } })
+  numbers.reversed()
+}
+
+// Every sheet in the folder, highest number first.
+pub fn list() -> List<Listed> {
+  claim never uses files except [io.list_names, open]
+
+  list_numbers().map(number => Listed { number, tuning: open(number) catch _ { none } })
 }
 
 // The tuning on the sheet with this number. A Folder won't follow a link, or wait on a pipe.
@@ -38,7 +43,14 @@ pub fn open(number: Str) -> Tuning {
   read_sheet(bytes)
 }
 
-// Saves the sheet under the first free name, and returns that name.
+// It's none if there's no sheet, the folder can't be listed or the number is too large for an Int.
+fn highest_number() -> Int? {
+  numbers = list_numbers() catch _ { return none }
+  (try numbers.first()).to_int()
+}
+
+// Saves the sheet under the first free number above the highest, or failing that the lowest free
+// one, and returns its file's name.
 pub fn save(sheet: Str) -> Text {
   // The only way that it writes is one that can't replace a file, and success means that it wrote
   // this sheet.
@@ -47,9 +59,9 @@ pub fn save(sheet: Str) -> Text {
     any io.save_new(_, written, _) returned _ { written == sheet.bytes }
   }
 
-  var number = 0
+  var number = highest_number() else 0
   loop {
-    number += 1
+    number = number.checked_add(1) else 1
     name = file_name("{number}")
 
     // Looking is far quicker than a save that's refused, but another run may still get in first.

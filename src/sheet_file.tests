@@ -12,11 +12,31 @@ test "a sheet never replaces a file" {
   expect io.read_text("tuning-sheet-2.txt") == "today's"
 }
 
-test "a name that a folder has is passed over, and a gap in the numbers is used" {
+test "a name that a folder has is passed over, and so is a gap in the numbers" {
+  io.save("./tuning-sheet-1.txt", "")
+  io.make_folders("./tuning-sheet-3.txt")
+  expect [save("one"), save("two")] == ["tuning-sheet-4.txt", "tuning-sheet-5.txt"]
+}
+
+test "deleting the highest sheet frees its number" {
+  _ = save("one")
+  io.remove("./{save("two")}")
+  expect save("three") == "tuning-sheet-2.txt"
+}
+
+test "if the next number is too large, the lowest free one is used" {
   io.make_folders("./tuning-sheet-1.txt")
   io.save("./tuning-sheet-3.txt", "")
+  io.save("./{file_name(each("{Int.max_value()}", "9".repeat(30)))}", "")
   expect [save("one"), save("two")] == ["tuning-sheet-2.txt", "tuning-sheet-4.txt"]
   expect io.read_text("./tuning-sheet-3.txt") == ""
+}
+
+test "so it is if the folder can't be listed" {
+  for number in ["1", "3"] { io.save("./{file_name(number)}", "last week's") }
+  Fs.list.answer_next(:failed(:denied))
+  expect save("today's") == "tuning-sheet-2.txt"
+  expect io.read_text("./tuning-sheet-1.txt") == "last week's"
 }
 
 type FolderChange = save | delete(u8) | add_spoiled(u8) | add_padded(u8) | add_other(u8)
@@ -46,6 +66,8 @@ test "whatever has come and gone, a new sheet is listed first, and destroys no f
 }
 
 test "sheets that are saved at the same moment each get a file" {
+  // In the last of these folders, only one of them can have a higher number.
+  io.save("./{each("notes.txt", file_name("7"), file_name("{Int.max_value() - 1}"))}", "")
   sheets = ["pure", "equal", "meantone"]
   names = simulate(only: [], () => tasks.map(sheets, sheet => save(sheet)))
   for index, name in names { expect io.read_text("./{name}") == sheets[index] }
