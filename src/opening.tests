@@ -269,6 +269,11 @@ test "a starting point's name on a sheet lasts only while it's that temperament"
   expect run("ojjjj\r").shows("Bench Vallotti") and run("ojjjj\r-").shows("Bench Untitled")
 }
 
+test "a sheet that was saved with a borrowed or blank name opens without it" {
+  put_sheet(1, sheet_from("-s").replace("Untitled", each("YoungII", "\u{200b}")))
+  expect run("ok\r").shows("Bench Untitled A4 = 415 Hz * Leftover")
+}
+
 test "a name that looks like a pitch is only a name" {
   _ = run("-nA4 = 440 Hz\rs")
   expect run("ojjjj\r" + each("", "n\ru")).shows("Bench A4 = 440 Hz A4 = 415 Hz")

@@ -277,6 +277,17 @@ test "a name that's refused is left to be corrected" {
   expect name_after("n{typed}\r\x7f\r") == typed.first_bytes(typed.size - 1)
 }
 
+test "one of the bench's names is refused, wherever its spaces are" {
+  typed = each("WerckmeisterIII", "youngii", "EqualTemperament", "Val lotti", "Un titled")
+  expect shows("n{typed}\r", "Only the bench gives that name.")
+  expect name_after("n{typed}\r") == "pure fifths"
+  for other in ["Young I", "Werckmeister IV"] { expect name_after("n{other}\r") == other }
+}
+
+test "a name that can't be seen removes mine" {
+  expect name_after("nMine\rn\u{200b}\r") == "pure fifths"
+}
+
 test "the longest name is whole at 80 columns, beside the longest pitch" {
   name = each("é", "e\u{301}", "調").repeat(30)
   top_row = screen_after("n{name}\rr999.999\r").lines()[0]
