@@ -9,17 +9,19 @@ test "a name has up to 30 characters, however many bytes or accents they have" {
   expect read_name(letter.repeat(31)) fails BadName.too_long
 }
 
+const bench_names: List<Str> = [
+  "pure fifths",
+  "equal temperament",
+  "quarter-comma meantone",
+  "Werckmeister III",
+  "Kirnberger III",
+  "Vallotti",
+  "Young II",
+  "Untitled",
+]
+
 test "the bench's own eight names are refused, in any capitals" {
-  name = each(
-    "pure fifths",
-    "equal temperament",
-    "quarter-comma meantone",
-    "Werckmeister III",
-    "Kirnberger III",
-    "Vallotti",
-    "Young II",
-    "Untitled",
-  )
+  name = each(bench_names)
   for typed in [Text(name), name.upper_ascii(), " {name.lower_ascii()} "] {
     expect read_name(typed) fails BadName.reserved
   }
@@ -31,6 +33,39 @@ test "so is a name that only spacing or an invisible character sets apart from o
   expect read_name(
     each("Young  II", "Young\u{a0}II", "Val\u{ad}lotti", "Vallotti \u{200b}")
   ) fails BadName.reserved
+}
+
+table Blank         | text: Str {
+  space             | " "
+  no_break_space    | "\u{a0}"
+  thin_space        | "\u{2009}"
+  ideographic_space | "\u{3000}"
+  soft_hyphen       | "\u{ad}"
+  zero_width_space  | "\u{200b}"
+  joiner            | "\u{200d}"
+  braille_blank     | "\u{2800}"
+  hangul_filler     | "\u{3164}"
+  byte_order_mark   | "\u{feff}"
+}
+
+// Each is a blank and where it goes. With more, the longest name could be refused for its length.
+type Insertions = List<(Blank, u8)> where it.size <= 7
+
+test "no blanks, wherever they are, disguise one of the bench's names or spoil another" (
+  insertions: Insertions,
+) {
+  for name in bench_names {
+    var pieces = name.replace(" ", "").char_list().map(char => "{char}")
+    for (blank, at) in insertions { pieces.insert(at % (pieces.size + 1), blank.text) }
+    expect read_name(pieces.join("")) fails BadName.reserved
+    other = "({pieces.join("")})"
+    expect read_name(other)?.text == other
+  }
+}
+
+test "a name of nothing but blanks is empty, however long it is" (blanks: List<Blank>) {
+  typed = blanks.map(blank => blank.text).join("")
+  expect read_name(typed) is none and read_name(typed.repeat(31)) is none
 }
 
 test "a name can't break its line, or send the terminal a command" {
