@@ -22,7 +22,7 @@
    opened.
 9. A refusal is shown in the refusal's style, bold red, and never in the green of something done.
 10. Any sheet that the program has ever saved within today's limits opens as exactly the tuning
-    that it was saved from.
+    that it was saved from, but for a name that now counts as the bench's own or as empty.
 11. Listing and opening never change a file, and a refused sheet leaves the bench as it was.
 12. No temperament goes by the name of a starting point that it isn't.
 13. With a C fork, no change to the temperament moves C.
@@ -65,9 +65,11 @@
   `u`, and also `s` if the bench is unsaved too. Going back takes one `u` for each change since.
 - A name is asked for as the pitch is, starting from an empty field. A letter with its accents is
   one character, however it was typed. A name with a control character, such as a pasted tab, is
-  refused, since it couldn't be shown as it is.
-- The seven starting points' names and "Untitled" are refused in any capitals, and also when only
-  spacing or invisible characters differ. A sheet with one of them opens without my name.
+  refused, since it couldn't be shown as it is. One of nothing but spaces and invisible characters
+  is empty, however long it is.
+- The seven starting points' names and "Untitled" are refused in any capitals. Spaces and invisible
+  characters count for nothing there, wherever they are. A sheet with such a name, or an empty one,
+  opens without my name.
 - The name stays through changes to fifths, absorber and pitch, and naming can be undone.
 - If the top row is short of room, the program's title gives way first, and then the name.
 - A new sheet's number is too large to use if it's past 9,223,372,036,854,775,807.

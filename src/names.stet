@@ -17,10 +17,10 @@ pub table BadName | message: Str {
   reserved        | "Only the bench gives that name."
 }
 
-// Reads a name that was typed, or is on a sheet. An empty one is no name.
+// Reads a name that was typed, or is on a sheet. One with nothing to see is no name.
 pub fn read_name(typed: Str) -> Name? {
   text = unicode.trim(typed)
-  if text.is_empty() { return none }
+  if text.chars.all(char => is_blank(char)) { return none }
   if unicode.grapheme_count(text) > max_characters { fail BadName.too_long }
   if text.chars.any(char => char.is_unsafe_to_print()) { fail BadName.unprintable }
   if is_reserved(text) { fail BadName.reserved }
@@ -37,10 +37,16 @@ fn is_reserved(text: Str) -> Bool {
 fn likeness(text: Str) -> Text {
   var visible = ""
   for char in text.chars {
-    if not unicode.is_default_ignorable(char) { visible.push_char(char) }
+    if not is_blank(char) { visible.push_char(char) }
   }
 
-  unicode.name_key(unicode.words(visible).join(" "))
+  unicode.name_key(visible)
+}
+
+// Whether `char` is a space or is invisible. Unicode doesn't count the empty Braille cell as
+// either.
+fn is_blank(char: Char) -> Bool {
+  char.is_space() or unicode.is_default_ignorable(char) or char == '\u{2800}'
 }
 
 // The name that a temperament goes by if the tuner hasn't given it one.
