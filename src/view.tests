@@ -439,6 +439,12 @@ test "the partials under the table are those of the selected fifth and its third
   }
 }
 
+// These are exactly 1002.375 and 990.045.
+test "a partial that's exactly halfway is rounded up, so a pure pair shows one figure twice" {
+  expect shows("rC528\rjjjj", "3 × E4 = 1002.38 Hz, 2 × B4 = 1002.38 Hz")
+  expect shows("r440.02\rjjjj", "3 × E4 = 990.05 Hz, 2 × B4 = 990.05 Hz")
+}
+
 // By an outside calculation, these two rates are 111.32499999999976… and 187.08499999999999799….
 test "a rate that's a hair under halfway between two figures is rounded down" {
   keys = "+".repeat(21) + "c" + "+".repeat(55) + "r808.168\rs"
