@@ -58,6 +58,10 @@ fn two_decimals(number: Integer) -> Text {
 
 pub fn frequency_text(tuning: Tuning, key: Note) -> Text { two_decimals(frequency(tuning, key)) }
 
+pub fn partial_text(tuning: Tuning, key: Note, number: Int) -> Text {
+  two_decimals(frequency(tuning, key).mul_int(number))
+}
+
 // What should be printed for a pair: its beats a second, and its beats a minute.
 pub fn rate_texts(tuning: Tuning, pair: Pair) -> (Text, Text) {
   low = frequency(tuning, pair.low).mul_int(pair.interval.partials.0)

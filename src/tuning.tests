@@ -1,6 +1,7 @@
 import ./commas { Commas }
+import ./exact_model
 import ./model { Edit, Extreme }
-import ./reference { ForkHertz }
+import ./reference { Fork, ForkHertz, read_hertz }
 import ./temperament { Preset }
 
 fn describe(preset: Preset, a4: ForkHertz, pair: Pair) -> Text {
@@ -81,5 +82,32 @@ test "every rate is right to four figures, however high or low the notes have go
       rate = if heard.width == "pure" { 0.0 } else { heard.rate }
       expect beat.width.name == heard.width and (beat.rate() - rate).abs() <= 1e-4 * rate
     }
+  }
+}
+
+fn expect_exact_partials(tuning: Tuning) {
+  for root in Note.all {
+    for pair in [Pair.for_fifth(root), Pair.for_third(root)] {
+      beat = tuning.beat(pair)
+      shown = beat.explanation().split_text(" = ").map(part => Text(part.cut(' ').0))
+      expect shown[1] == exact_model.partial_text(tuning, pair.low, pair.interval.partials.0)
+      expect shown[2] == exact_model.partial_text(tuning, pair.high, pair.interval.partials.1)
+      expect beat.width != :pure or shown[1] == shown[2]
+    }
+  }
+}
+
+test "every partial is right to the digits shown" (extreme: Extreme, reference: Reference) {
+  for temperament in [extreme.temperament(), Temperament.new(:pure)] {
+    expect_exact_partials(Tuning { temperament, reference })
+  }
+}
+
+// With pure fifths or pure thirds, many of these pitches put a partial exactly halfway.
+test "so it is at each of a run of pitches, with either fork" {
+  (temperament, fork) = (Temperament.new(each(:pure, :meantone)), each(Fork.all))
+  for hundredths in 0..50 {
+    hertz = read_hertz("528.{hundredths.zero_pad(2)}") else panic("that's in range")
+    expect_exact_partials(Tuning { temperament, reference: Reference { fork, hertz } })
   }
 }
