@@ -44,7 +44,8 @@
 - A key keeps its usual name wherever the wolf is, so the third on B is written B–E♭.
 - A third that would leave the middle octave is played as a minor sixth, by its partials 8 and 5.
 - Strings are taken to be harmonic: the nth partial is n times the fundamental.
-- A beat rate that's exactly halfway between two figures is rounded up.
+- A beat rate that's exactly halfway between two figures is rounded up. So is a partial on the
+  screen, with either fork.
 - Only an exactly pure pair is called pure. One that's off by too little to show still says which
   way.
 - The reference pitch is a fork, A4 or C5, and its figure. Changing forks is a change of pitch, even

@@ -23,4 +23,8 @@ test "a float is only trusted where its error is far too small to matter" (
     rate = F64(count(tuning, pair, 1_000_000_000_000)) / 1e12
     expect (tuning.beat(pair).rate() - rate).abs() < max_rate_error / 100.0
   }
+
+  // The eighth is the highest partial that's shown.
+  partial = F64(cycles(tuning, root, 8_000_000_000_000)) / 1e12
+  expect (8.0 * tuning.frequency(root) - partial).abs() < max_rate_error / 100.0
 }

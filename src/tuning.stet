@@ -98,23 +98,35 @@ pub fn Beat.rate(self) -> F64 {
   if @width == :pure { 0.0 } else { (@high_partial - @low_partial).abs() }
 }
 
-// Within the limits, a rate's float is never off by a hundredth of this many Hz.
+// Within the limits, a rate's or a partial's float is never off by a hundredth of this many Hz.
 pub const max_rate_error = 1e-7
+
+// The cycles in so many seconds, to the nearest whole one. It's none if that's too near halfway for
+// a float to tell.
+fn rounded_cycles(hertz: F64, seconds: Int) -> Int? {
+  estimate = hertz * F64(seconds)
+  if (estimate - estimate.floor() - 0.5).abs() <= max_rate_error * F64(seconds) { return none }
+  estimate.round().to_int() else panic("the limits keep every partial to thousands of Hz")
+}
 
 // The beats in so many seconds, to the nearest whole one. Every printed rate comes from here.
 pub fn Beat.count(self, seconds: Int) -> Int {
-  estimate = @rate() * F64(seconds)
-  is_near_half = (estimate - estimate.floor() - 0.5).abs() <= max_rate_error * F64(seconds)
-  if is_near_half { return precise.count(@tuning, @pair, seconds) }
-  estimate.round().to_int() else panic("the limits keep every partial to thousands of Hz")
+  rounded_cycles(@rate(), seconds) else precise.count(@tuning, @pair, seconds)
 }
 
 pub fn Beat.rate_text(self) -> Text { hundredths_text(@count(100)) }
 
+// As in "4 × D4 = 1174.66 Hz". One that's exactly halfway is rounded up.
+fn Tuning.partial_text(self, note: Note, number: Int) -> Text {
+  hundredths = rounded_cycles(F64(number) * @frequency(note), 100)
+    else precise.cycles(self, note, number * 100)
+  "{number} × {note.middle_name()} = {hundredths_text(hundredths)} Hz"
+}
+
 // As in "D4–G4 fourth, wide, 1.33/s: 4 × D4 = 1174.66 Hz, 3 × G4 = 1175.99 Hz".
 pub fn Beat.explanation(self) -> Text {
   (low_number, high_number) = @pair.interval.partials
-  low = "{low_number} × {@pair.low.middle_name()} = {@low_partial.to_fixed(2)} Hz"
-  high = "{high_number} × {@pair.high.middle_name()} = {@high_partial.to_fixed(2)} Hz"
+  low = @tuning.partial_text(@pair.low, low_number)
+  high = @tuning.partial_text(@pair.high, high_number)
   "{@pair.name()} {@pair.interval.title}, {@width.name}, {@rate_text()}/s: {low}, {high}"
 }
