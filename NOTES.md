@@ -1,10 +1,5 @@
 # Notes
 
-## Open questions
-- Should a very wide name get a row of its own with a C fork? Thirty Chinese characters take 60
-  columns, which leaves no room for both pitches at 80. For now the top row keeps both pitches and
-  cuts such a name short. Thirty Latin letters always fit, and the sheet has any name whole.
-
 ## Rules that must always hold
 1. The circle always closes: my twelve fifths make exactly seven octaves.
 2. I can always see the leftover, and which fifth has it, however ugly it gets.
@@ -72,7 +67,8 @@
   characters count for nothing there, wherever they are. A sheet with such a name, or an empty one,
   opens without my name.
 - The name stays through changes to fifths, absorber and pitch, and naming can be undone.
-- If the top row is short of room, the program's title gives way first, and then the name.
+- If the top row is short of room, the program's title gives way first, and then the name. So with a
+  C fork, a very wide name is cut short, and both pitches stay.
 - A new sheet's number is too large to use if it's past 9,223,372,036,854,775,807.
 - The list that `o` shows takes the place of the fifths, below the leftover. It goes around from its
   last row to its first, and ignores the bench's other keys. If the folder can't be listed, it says

@@ -55,6 +55,11 @@ test "with a C fork, the sheet's A4 doesn't count" {
   expect read_sheet(text.replace("A4 = 441.04 Hz", each("A4 = 415 Hz", ""))) == c_fork_tuning()
 }
 
+test "a sheet that has lost its fork's label opens with an A fork" {
+  text = sheet.text(c_fork_tuning()).replace("Fork:", each("Fork", ""))
+  expect read_sheet(text) == Tuning { ..c_fork_tuning(), reference: Reference.a4(441.04) }
+}
+
 test "a spoiled fork is refused, and the sheet's A4 never stands in for it" {
   out_of_range = "its pitch isn't 100 to 1000 Hz, with up to 3 decimals"
   (fork, reason) = each(
