@@ -221,6 +221,37 @@ test "notes between the tables don't count, with either fork" {
   expect run("ok\r").app.tuning == run(keys).app.tuning
 }
 
+test "a sheet opens with edited amounts that close the circle, in any terms" {
+  saved = sheet_from("-s")
+  put_sheet(1, saved.replace("-1/12 P", "-1/6 P").replace("-11/12 P", "-5/6 P"))
+  expect run("ok\r").shows("C4–G4 5th narrow 1.67") and run("ok\r").shows("Leftover -19.55¢")
+
+  put_sheet(1, saved.replace("-1/12 P", "-2/24 P"))
+  expect run("ok\r").shows("C–G -1/12 P")
+}
+
+// With a byte order mark, and the low byte first. Every character of a sheet fits in two bytes.
+fn utf16(text: Str) -> List<u8> {
+  var bytes: List<u8> = [0xff, 0xfe]
+  for char in text.chars { bytes.put_le16(u16(Int(char))) }
+  bytes
+}
+
+test "a sheet whose lines end in CR alone, or that's in UTF-16, is refused for having no pitch" {
+  saved = sheet_from("-s")
+  put_sheet(1, each(utf16(saved), saved.replace("\n", "\r").into_bytes()))
+  expect run("ok").selected_row() == "> 1 can't be opened"
+  expect run("ok\r").shows("Can't open tuning-sheet-1.txt: it has no pitch.")
+}
+
+test "a sheet's number keeps its leading zeros, and the next sheet's has none" {
+  _ = run("-s")
+  io.rename("./tuning-sheet-1.txt", "./tuning-sheet-007.txt")
+  expect run("ok").selected_row() == "> 007 Untitled A4 = 415 Hz"
+  expect run("ok\r").shows("Opened tuning-sheet-007.txt.")
+  expect run("ok\rs").shows("Saved the sheet as tuning-sheet-8.txt.")
+}
+
 test "a spoiled sheet is marked, and refused by name, and changes nothing" {
   put_sheet(5, "")
   put_sheet(4, old_sheet.cut_text("F4    348.05").0)

@@ -456,6 +456,16 @@ test "a rate that's a hair under halfway between two figures is rounded down" {
   expect screen_after("+".repeat(49) + "c]-r973.5\r").contains("major third, wide, 187.08/s")
 }
 
+// These are exactly 330.015 and 931.5.
+test "an A fork's notes and the pitch to listen at keep a float's rounding on a sheet" {
+  _ = type_keys("r440.02\rs")
+  expect io.read_text("./tuning-sheet-1.txt").contains("\nE4    330.01  E–B ")
+
+  _ = type_keys("r414\rs")
+  lines = io.read_text("./tuning-sheet-2.txt").lines()
+  expect lines.first_where(line => line.contains("E4–B4"))?.ends_with(" 932 Hz (3:2)") == true
+}
+
 test "a wide screen has the thirds' beat rates too" {
   screen = words(type_keys("er440\r", (130, 40)).1)
   expect screen.contains("C–E +13.69 C4–E4 3rd wide 10.38")
@@ -465,6 +475,10 @@ test "a wide screen has the thirds' beat rates too" {
 test "the reference pitch is typed in, and outlasts a new starting point" {
   expect screen_after("").contains("A4 = 415 Hz")
   expect screen_after("r392.5\rm").contains("A4 = 392.5 Hz")
+}
+
+test "a reference may have an exponent or a plus sign" {
+  expect shows("r4e2\r", "A4 = 400 Hz") and shows("r+440\r", "A4 = 440 Hz")
 }
 
 test "a reference that isn't a pitch is refused, and its keys do nothing else" {
@@ -529,6 +543,11 @@ test "with a C fork, A moves with a fifth between C and A, and not with one beyo
   expect shows("rc 512\r-", "C5 = 512 Hz, A4 = 431.51 Hz")
   expect shows("rc 512\r-", "C4–G4 5th narrow 0.87 │")
   expect shows("rc 512\r-jjjjjj-", "C5 = 512 Hz, A4 = 431.51 Hz")
+}
+
+test "the figure on a middle C fork is taken as C5" {
+  expect shows("rC256\r", "C5 = 256 Hz, A4 = 216.00 Hz")
+  expect shows("rC256\r", "C4–E4 major third, wide, 8.00/s: 5 × C4 = 640.00 Hz, 4 × E4 = 648.00 Hz")
 }
 
 test "changing forks can be undone, and alone doesn't make q ask" {
@@ -623,6 +642,10 @@ test "q asks first if a temperament would be lost" {
   expect quits_after(each("q", "mq", "-uq", "-sq", "-qq", "-qsq"))
   expect not quits_after(each("-q", "-s-q", "-qjq"))
   expect screen_after("-q").contains("q again to quit")
+}
+
+test "q quits at once after a refused key, which isn't unsaved work" {
+  expect quits_after("kkkk-q")
 }
 
 test "a temperament that was saved at any time in this run isn't unsaved work" {
