@@ -7,8 +7,8 @@ import screen_io { ScreenIo }
 import terminal
 import extra/term_ui as ui
 import ./app { App }
+import ./interface
 import ./sheet_file
-import ./view
 
 // Nothing else touches a file, so the claims on these functions hold for the whole program.
 claim never uses files except [sheet_file.save, sheet_file.list, sheet_file.open]
@@ -23,7 +23,7 @@ const time_to_stop = 5s
 fn run_on_screen(edit app: App) -> ui.Ending {
   (ending, received) = terminal.full_screen(time_to_stop, screen => with ScreenIo = screen.io() {
     ui.run(edit app, (edit draft, edit provider) => with ui.View = edit provider {
-      view.show(edit draft)
+      interface.update(edit draft)
     })
   })
 

@@ -5,9 +5,9 @@ import system { FakeDisk }
 import extra/term_ui as ui
 import extra/tui { Frame, Style }
 import ./app { App }
+import ./interface
 import ./old_sheet { old_sheet }
 import ./reference { Reference }
-import ./view
 
 with Fs, Disk, FileInfo, FileControl = FakeDisk.new()
 
@@ -18,7 +18,8 @@ data Outcome { app: App, frame: Frame, has_quit: Bool }
 fn run_from(take start: App, keys: Str, size: (Int, Int) = (80, 24)) -> Outcome {
   var app = start, session = ui.Session.new(size)
   session.send_keys(keys, uses_alt: false)
-  frame = session.render((edit provider) => with ui.View = edit provider { view.show(edit app) })
+  frame =
+    session.render((edit provider) => with ui.View = edit provider { interface.update(edit app) })
   Outcome { app, frame, has_quit: session.has_quit() }
 }
 

@@ -3,9 +3,11 @@ import io
 import sim
 import system { FakeDisk }
 import extra/tui { Frame }
+import ./interface
 import ./model { Edit, Extreme }
 import ./notes { Note }
 import ./reference { Reference }
+import ./sheet
 import ./temperament { Preset }
 
 with Fs, Disk, FileInfo, FileControl = FakeDisk.new()
@@ -17,7 +19,7 @@ const left = "\x1b[D"
 const escape = "\x1b"
 
 fn render(edit session: ui.Session, edit app: App) -> Frame {
-  session.render((edit provider) => with ui.View = edit provider { show(edit app) })
+  session.render((edit provider) => with ui.View = edit provider { interface.update(edit app) })
 }
 
 fn type_keys(keys: Str, size: (Int, Int) = (80, 24)) -> (App, Frame) {

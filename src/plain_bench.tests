@@ -4,9 +4,9 @@ import system { FakeDisk }
 import extra/term_ui as ui
 import extra/tui { Frame }
 import ./app { App }
+import ./interface
 import ./model
 import ./old_sheet { old_sheet }
-import ./view
 
 with Fs, Disk, FileInfo, FileControl = FakeDisk.new()
 
@@ -233,7 +233,8 @@ fn expect_same_as_plain_bench(presses: [Press]) {
     bench.press(press)
     Fs.free_bytes = if press == :failed_save { 0 } else { 1_000_000 }
     session.send_keys(press.keys, uses_alt: false)
-    frame = session.render((edit provider) => with ui.View = edit provider { view.show(edit app) })
+    frame =
+      session.render((edit provider) => with ui.View = edit provider { interface.update(edit app) })
     expect response_shown(session, frame) == bench.response
 
     // The keys after a quit go on from the same bench, so that a run can try q many times.
