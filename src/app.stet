@@ -70,6 +70,11 @@ pub spec fn App.has_marked(self, before: App, others: [Replaced]) -> Bool {
       == others + [Replaced { temperament: before.tuning.temperament, at: before.history.size }]
 }
 
+// The marks of replaced work, but for this temperament's.
+pub spec fn App.marks_except(self, temperament: Temperament) -> List<Replaced> {
+  @replaced.filter(work => work.temperament != temperament)
+}
+
 // Whether all the work that had been replaced is still marked, or is on a sheet, or has been gone
 // back to.
 pub spec fn App.has_forgotten_nothing(self, before: App) -> Bool {

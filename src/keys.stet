@@ -31,7 +31,7 @@ fn press(edit app: App, key: Key) {
   claim if key is :char('p' | 'e' | 'm') and (old app).has_unsaved_work() {
     app.has_marked(old app, (old app).replaced)
   } else if sheet_file.save returned _ {
-    app.replaced == (old app).replaced.filter(work => work.temperament != app.tuning.temperament)
+    app.replaced == (old app).marks_except(app.tuning.temperament)
   } else if key is :char('u') {
     app.replaced == (old app).replaced.filter(work => work.at < app.history.size)
   } else {
@@ -104,7 +104,7 @@ fn press_in_picker(edit app: App, key: Key) {
 
   // Unsaved work that's replaced is marked, and earlier marks stay, but for the sheet's own work.
   claim if app.notice is some(:done(_)) {
-    spec others = before.replaced.filter(work => work.temperament != app.tuning.temperament)
+    spec others = before.marks_except(app.tuning.temperament)
     spec kept = if sheet_file.open returned _ { others } else { before.replaced }
     if before.has_unsaved_work() and app.tuning.temperament != before.tuning.temperament {
       app.has_marked(before, kept)
