@@ -1,6 +1,9 @@
-// How the distance from pure is drawn: as a color, and as a bar for terminals that have none.
+// The screen's colors. The distance from pure is also drawn as a bar, for terminals that have none.
 import extra/tui { Color, Style }
 import ./commas { Commas }
+
+pub const done_style = Style { color: :green }
+pub const refusal_style = Style { color: :red, bold: true }
 
 // Each grade goes up to so many cents from pure. The ear forgives a third much more than a fifth.
 // The limits fall just above familiar sizes: equal and meantone fifths, and equal and Pythagorean

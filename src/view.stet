@@ -1,31 +1,28 @@
-// Lays out the screen.
+// Lays out the screen. From the top, it has the title, the leftover, a table, and then either a
+// question, or the status and the list of keys.
 import extra/term_ui as ui
 import extra/tui { Run, Style }
-import ./app { App, Subject }
+import ./app { App, Notice }
 import ./circle_table { absorber_mark }
 import ./pair { Pair }
-import ./palette { fifth_style }
-import ./picker { Picker }
+import ./palette { done_style, fifth_style, refusal_style }
 import ./picker_table
+import ./question
+import ./step { Step }
 import ./temperament { Temperament }
 import ./tuning { Tuning }
 
-// With fewer rows than this, or if they'd take over half, the screen does without its trimmings.
+// With fewer rows than this, or if they'd take over half, a table does without its trimmings.
 const roomy_rows = 20
 
+// One is above the table, and one below.
+const rule_rows = 2
+
+// The table's titles and its selected row come before the list of keys.
+const selected_rows = 1
+const title_rows = 1
+
 const program_title = "Harpsichord Temperament Bench"
-
-table question(subject: Subject) -> Str {
-  :reference => "Reference pitch in Hz: 440 or A440 for A4, or C523.3 for a C fork's C5"
-  :name      => "Name of this temperament"
-}
-
-table placeholder(subject: Subject) -> Str {
-  :reference => "such as 415 or C523.3"
-  :name      => "up to 30 characters, or none to remove your name"
-}
-
-const refusal_style = Style { color: :red, bold: true }
 
 const key_hints: List<(Str, Str)> = [
   ("↑↓", "pick"),
@@ -48,53 +45,31 @@ const key_hints: List<(Str, Str)> = [
 
 const picker_hints: List<(Str, Str)> = [("↑↓", "pick"), ("Enter", "open"), ("Esc", "close")]
 
+// What's left for a table, the status and the list of keys to share.
+data Room { columns: Size, rows: Size, has_trimmings: Bool }
+
 pub fn draw(edit app: App) {
   title_line(app.tuning)
   leftover_line(app.tuning.temperament)
 
   // The rest gets only the room that the leftover doesn't need. None of it may be a dialog or an
   // overlay, since those float and could cover the leftover.
-  ui.with_size((columns, rows) => {
-    if app.mode is :picking(picker) {
-      picker_and_help(app, picker, columns, rows)
-      return
+  ui.with_size((columns, rows) => match app.mode {
+    :bench => {
+      room = circle_and_partials(app, columns, rows)
+      max_help_rows = if room.has_trimmings { rows / 4 } else { rows }
+      status_and_help(app.notice, step_text(app.step), key_hints, room, max_help_rows)
     }
-
-    partials = partials_text(app)
-    trimming_rows = 2 + wrapped_rows(partials, columns)
-    is_roomy = rows >= roomy_rows and trimming_rows <= rows / 2
-    if is_roomy { ui.separator() }
-    circle_table.show(app)
-    if is_roomy {
-      ui.separator()
-      ui.text(partials)
+    :asking(subject, _) => {
+      room = circle_and_partials(app, columns, rows)
+      question.ask(edit app, subject, has_border: room.has_trimmings)
     }
-
-    if app.mode is :asking(subject, _) {
-      ask(edit app, subject, is_roomy)
-    } else {
-      free_rows = if is_roomy { rows - trimming_rows } else { rows }
-      max_help_rows = if is_roomy { rows / 4 } else { rows }
-      status_and_help(app, columns, free_rows, max_help_rows)
+    :picking(picker) => {
+      room = with_trimmings(columns, rows, none, () => picker_table.show(picker))
+      position = "Open: row {picker.selected + 1} of {picker.choices.size}"
+      status_and_help(app.notice, position, picker_hints, room, max_help_rows: rows)
     }
   })
-}
-
-fn ask(edit app: App, subject: Subject, is_roomy: Bool) {
-  if is_roomy {
-    ui.panel(question(subject), () => answer_input(edit app))
-  } else {
-    ui.label(question(subject), style: Style { bold: true })
-    answer_input(edit app)
-  }
-}
-
-fn answer_input(edit app: App) {
-  :asking(subject, typed) = edit app.mode else return
-  if ui.text_input(subject.name, edit typed, placeholder(subject)) { app.enter_answer() }
-  if ui.is_pressed(:escape) { app.return_to_bench() }
-  if app.notice is some(:refused(message)) { ui.text(message, style: refusal_style) }
-  ui.label("Enter sets it, and Esc leaves it as it is.", style: Style { dim: true })
 }
 
 // The program's title is left out unless there's room for it beside the whole name.
@@ -120,45 +95,54 @@ fn leftover_line(temperament: Temperament) {
   ui.text("{absorber_mark} {temperament.leftover_text()}", style: Style { ..style, bold: true })
 }
 
-fn partials_text(app: App) -> Text {
+fn circle_and_partials(app: App, columns: Size, rows: Size) -> Room {
   pairs = [Pair.for_fifth(app.selected), Pair.for_third(app.selected)]
-  pairs.map(pair => app.tuning.beat(pair).explanation()).join("\n")
+  partials = pairs.map(pair => app.tuning.beat(pair).explanation()).join("\n")
+  with_trimmings(columns, rows, partials, () => circle_table.show(app))
+}
+
+// Draws a table, with its trimmings if they fit: a rule on each side, and any caption below.
+fn with_trimmings(columns: Size, rows: Size, caption: Str?, draw_table: fn()) -> Room {
+  trimming_rows = rule_rows + (caption.map(text => wrapped_rows(text, columns)) else 0)
+  if rows < roomy_rows or trimming_rows > rows / 2 {
+    draw_table()
+    return Room { columns, rows, has_trimmings: false }
+  }
+
+  ui.separator()
+  draw_table()
+  ui.separator()
+  if caption is some(text) { ui.text(text) }
+  Room { columns, rows: rows - trimming_rows, has_trimmings: true }
 }
 
 fn wrapped_rows(text: Str, columns: Size) -> Size { tui.wrap([Run { text }], columns).size }
 
-fn picker_and_help(app: App, picker: Picker, columns: Size, rows: Size) {
-  is_roomy = rows >= roomy_rows
-  if is_roomy { ui.separator() }
-  picker_table.show(picker)
-  if is_roomy { ui.separator() }
-  status_and_help(app, columns, if is_roomy { rows - 2 } else { rows }, rows)
-}
+fn step_text(step: Step) -> Text { "Step: {step.title()}, {step.amount().cents().to_fixed(2)}¢" }
 
-// These share `rows` with the table, which gets whatever they leave.
-fn status_and_help(app: App, columns: Size, rows: Size, max_help_rows: Size) {
-  Run { text, style, .. } = status(app)
+// The status is the notice, or `usual_status` if there's none. The table gets whatever rows these
+// leave.
+fn status_and_help(
+  notice: Notice?,
+  usual_status: Str,
+  hints: [(Str, Str)],
+  room: Room,
+  max_help_rows: Size,
+) {
+  (text, style) = match notice {
+    none => (usual_status, Style {})
+    some(:done(message)) => (message, done_style)
+    some(:refused(message) | :quit_question(message)) => (message, refusal_style)
+  }
 
-  // The status leaves a row for the selected fifth, unless there's only one or it's a question.
-  room = if app.notice is some(:quit_question(_)) { rows } else { max(rows - 1, 1) }
-  status_rows = min(wrapped_rows(text, columns), room)
+  // The status leaves the selected row in view, unless there's only one row or it's a question.
+  is_question = notice is some(:quit_question(_))
+  max_status_rows = if is_question { room.rows } else { max(room.rows - selected_rows, 1) }
+  status_rows = min(wrapped_rows(text, room.columns), max_status_rows)
   ui.column(height: :at_most(status_rows), () => ui.text(text, style))
 
-  // The list of keys comes last, after the table's titles too.
-  help_rows = (rows - status_rows - 2).clamp(0, max_help_rows)
-  hints = if app.mode is :picking(_) { picker_hints } else { key_hints }
+  help_rows = (room.rows - status_rows - selected_rows - title_rows).clamp(0, max_help_rows)
   ui.column(height: :at_most(help_rows), () => key_help(hints))
-}
-
-fn status(app: App) -> Run {
-  match app.notice {
-    none if app.mode is :picking(picker) => Run {
-      text: "Open: row {picker.selected + 1} of {picker.choices.size}",
-    }
-    none => Run { text: "Step: {app.step.title()}, {app.step.amount().cents().to_fixed(2)}¢" }
-    some(:done(message)) => Run { text: message, style: Style { color: :green } }
-    some(:refused(message) | :quit_question(message)) => Run { text: message, style: refusal_style }
-  }
 }
 
 // The spaces inside a hint don't break, so a key stays on the same line as its meaning.
