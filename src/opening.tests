@@ -1,43 +1,16 @@
-// The list that o shows, and opening a starting point or a sheet from it. Each call of `run` is a
-// fresh start in the same folder.
+// The list that o shows, and opening a starting point or a sheet from it.
 import io
 import system { FakeDisk }
-import extra/term_ui as ui
-import extra/tui { Frame, Style }
 import ./app { App }
-import ./interface
+import ./driver { Outcome, bold_red, down, escape, green, run, run_from, squeezed, up }
 import ./old_sheet { old_sheet }
 import ./reference { Reference }
 
 with Fs, Disk, FileInfo, FileControl = FakeDisk.new()
 
-const escape = "\x1b"
-
-data Outcome { app: App, frame: Frame, has_quit: Bool }
-
-fn run_from(take start: App, keys: Str, size: (Int, Int) = (80, 24)) -> Outcome {
-  var app = start, session = ui.Session.new(size)
-  session.send_keys(keys, uses_alt: false)
-  frame =
-    session.render((edit provider) => with ui.View = edit provider { interface.update(edit app) })
-  Outcome { app, frame, has_quit: session.has_quit() }
-}
-
-fn run(keys: Str, size: (Int, Int) = (80, 24)) -> Outcome { run_from(App.new(), keys, size) }
-
-fn squeezed(text: Str) -> Text { text.replace("–\n", "–").words().list().join(" ") }
-
-fn Outcome.shows(self, text: Str) -> Bool { squeezed(@frame.text()).contains(text) }
-
-fn Outcome.style_of(self, text: Str) -> Style? {
-  @frame.runs().flat_map(row => row).first_where(each => each.text.contains(text))?.style
-}
-
-fn Outcome.selected_row(self) -> Text { squeezed(ui.highlighted_text(@frame)) }
-
 // The rows between the screen's two rules.
 fn Outcome.rows(self) -> List<Text> {
-  lines = @frame.text().lines()[3..].map(line => squeezed(line))
+  lines = @lines()[3..].map(line => squeezed(line))
   lines[..lines.find_where(line => line == "" or line.starts_with("─")) else lines.size]
 }
 
@@ -53,7 +26,7 @@ test "the four starting points open, at the pitch that's set, and aren't unsaved
   outcome = run(keys)
   expect outcome.shows(top_row) and outcome.shows(one) and outcome.shows(other)
   expect outcome.shows("Leftover 0.00¢ (none) goes to G♯–E♭") and run(keys + "q").has_quit
-  expect outcome.style_of("Started from") == Style { color: :green }
+  expect outcome.style_of("Started from") == green
 }
 
 test "the list has the starting points, then the sheets from the highest number, and no more" {
@@ -98,7 +71,7 @@ test "the list is read afresh, and starts on its first row" {
 }
 
 test "the keys that pick a fifth pick a row, around the list" {
-  expect run("o" + each("j", "\x1b[B", "kkk", "jj\x1b[A")).selected_row() == "> Kirnberger III"
+  expect run("o" + each("j", down, "kkk", "jj" + up)).selected_row() == "> Kirnberger III"
 }
 
 test "Esc leaves the bench as it was, and its keys do nothing in the list" {
@@ -121,7 +94,7 @@ test "the list scrolls, under the leftover, down to a screen of 24 by 8" {
 
 test "a folder that can't be listed is reported, and the starting points still open" {
   Fs.denied = ["."]
-  expect run("o").style_of("Can't list") == Style { color: :red, bold: true }
+  expect run("o").style_of("Can't list") == bold_red
   expect run("o\r").shows("Werckmeister III A4 = 415")
 }
 
@@ -134,7 +107,7 @@ test "a sheet brings back its name, pitch, absorber and settings, and saves the 
   opened = run("ojjjj\r")
   expect opened.shows("Couperin à Paris A4 = 392 Hz * Leftover +39.10¢ (+3 S -13/12 P) goes to G–D")
   expect opened.shows("D4–G4 4th narrow 20.23")
-  expect opened.style_of("Opened tuning-sheet-1.txt.") == Style { color: :green }
+  expect opened.style_of("Opened tuning-sheet-1.txt.") == green
 
   moved = run_from(opened.app, "sjjja")
   expect io.read_text("./tuning-sheet-2.txt") == saved
@@ -271,7 +244,7 @@ test "a spoiled sheet is marked, and refused by name, and changes nothing" {
 
   refused = run(keys + "\r")
   expect refused.shows("Can't open tuning-sheet-{number}.txt: {reason}")
-  expect refused.style_of("Can't open") == Style { color: :red, bold: true }
+  expect refused.style_of("Can't open") == bold_red
   expect refused.selected_row() == "> {number} can't be opened"
   expect run(keys + "\r" + escape).app == App.new()
   expect run(keys + "\r" + "j".repeat(number - 1) + "\r").shows("Untitled A4 = 440 Hz * Leftover")

@@ -1,10 +1,8 @@
 // Presses generated keys, on the real screen and on a plain bench that follows NOTES.md, and
 // compares the two after each.
 import system { FakeDisk }
-import extra/term_ui as ui
-import extra/tui { Frame }
 import ./app { App }
-import ./interface
+import ./driver { Driver, Outcome }
 import ./model
 import ./old_sheet { old_sheet }
 
@@ -186,11 +184,11 @@ fn Bench.press(edit self, press: Press) {
   }
 }
 
-fn response_shown(session: ui.Session, frame: Frame) -> Response {
-  if session.has_quit() { return :quits }
-  if frame.text().contains("This isn't saved.") { return :asks_about_this }
-  if frame.text().contains("This isn't saved, nor is earlier work") { return :asks_about_both }
-  if frame.text().contains("Earlier work isn't saved") { return :asks_about_earlier }
+fn response_shown(outcome: Outcome) -> Response {
+  if outcome.has_quit { return :quits }
+  if outcome.text().contains("This isn't saved.") { return :asks_about_this }
+  if outcome.text().contains("This isn't saved, nor is earlier work") { return :asks_about_both }
+  if outcome.text().contains("Earlier work isn't saved") { return :asks_about_earlier }
   :nothing
 }
 
@@ -228,29 +226,28 @@ fn shows_leftover(line: Str, work: Work) -> Bool {
 
 fn expect_same_as_plain_bench(presses: [Press]) {
   Fs.files["tuning-sheet-1.txt"] = copy old_sheet.bytes
-  var app = App.new(), bench = Bench {}, session = ui.Session.new((100, 24))
+  size = (100, 24)
+  var driver = Driver.new(App.new(), size), bench = Bench {}
   for press in presses {
     bench.press(press)
     Fs.free_bytes = if press == :failed_save { 0 } else { 1_000_000 }
-    session.send_keys(press.keys, uses_alt: false)
-    frame =
-      session.render((edit provider) => with ui.View = edit provider { interface.update(edit app) })
-    expect response_shown(session, frame) == bench.response
+    outcome = driver.press(press.keys)
+    expect response_shown(outcome) == bench.response
 
     // The keys after a quit go on from the same bench, so that a run can try q many times.
-    if session.has_quit() {
-      session = ui.Session.new((100, 24))
+    if outcome.has_quit {
+      driver = Driver.new(outcome.app, size)
       continue
     }
 
-    lines = frame.text().lines()
+    lines = outcome.lines()
     expect shows_top_row(lines[0].words().list().join(" "), bench.work)
     expect shows_leftover(lines[1], bench.work)
-    expect ui.highlighted_text(frame).contains(model.names_around_circle(7)[bench.selected])
+    expect outcome.selected_row().contains(model.names_around_circle(7)[bench.selected])
 
     comma = if bench.is_syntonic { "syntonic comma (S)" } else { "Pythagorean comma (P)" }
-    expect app.step.title() == "1/{bench.divisor} {comma}"
-    for at, fifth in app.tuning.temperament.fifths() {
+    expect outcome.app.step.title() == "1/{bench.divisor} {comma}"
+    for at, fifth in outcome.app.tuning.temperament.fifths() {
       if at == bench.work.absorber { continue }
       expect Amount { p: fifth.pythagorean, s: fifth.syntonic } == bench.work.settings[at]
     }
