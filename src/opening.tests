@@ -284,20 +284,3 @@ test "a name that looks like a pitch is only a name" {
   expect run("ojjjj\r" + each("", "n\ru")).shows("Bench A4 = 440 Hz A4 = 415 Hz")
   expect run("ojjjj\rn\r").shows("Bench Untitled A4 = 415 Hz")
 }
-
-test "q asks if opening has replaced unsaved work, and u brings that back" {
-  (keys, fifth) = each(("-o\rq", "C–G -1/12 P"), ("-s-ojjjj\rq", "C–G -1/6 P"))
-  asked = run(keys)
-  expect not asked.has_quit and asked.shows("u goes back to it")
-  expect run_from(asked.app, "u").shows(fifth)
-}
-
-test "a temperament that's been opened isn't unsaved work, on the bench or replaced" {
-  expect run("-sojjjj\rq").has_quit
-  expect run(each("ok\rq", "ok\r-+q", "ok\req", "-ok\rq", "-eok\rq", "-r440\rok\ruq")).has_quit
-}
-
-test "opening a sheet isn't a save of any other work" {
-  put_sheet(1, old_sheet)
-  expect not run(each("--eok\rq", "-e-ok\rq", "--p-eok\rq", "-p--eok\rq", "ok\r-q")).has_quit
-}

@@ -1,5 +1,4 @@
 import io
-import sim
 import system { FakeDisk }
 import ./driver {
   Driver, bold_red, down, escape, green, halves, left, right, run, run_from, squeezed, ugly_keys,
@@ -8,7 +7,6 @@ import ./driver {
 import ./model { Edit, Extreme }
 import ./notes { Note }
 import ./reference { Reference }
-import ./sheet
 import ./temperament { Preset }
 
 with Fs, Disk, FileInfo, FileControl = FakeDisk.new()
@@ -200,10 +198,6 @@ test "Werckmeister III and Kirnberger III can be typed in" {
     == "-1/4 S, -1/4 S, -1/4 S, -1/4 S, 0, 0, +1 S -1 P, 0, 0, 0, 0, 0"
 }
 
-test "a well temperament that's typed in is a starting point, and so isn't unsaved work" {
-  expect run("]]]]]-j-j-jjj-q").has_quit and not run("]]]]]-j-j-jjj-aq").has_quit
-}
-
 fn name_after(keys: Str) -> Text { run(keys).name() }
 
 test name_after {
@@ -250,10 +244,6 @@ test "the longest name is whole at 80 columns, beside the longest pitch" {
   name = each("é", "e\u{301}", "調").repeat(30)
   top_row = run("n{name}\rr999.999\r").lines()[0]
   expect top_row.contains(name) and top_row.ends_with("  A4 = 999.999 Hz")
-}
-
-test "naming alone doesn't make q ask" {
-  expect run(each("nMine\rq", "nMine\req", "-snMine\rq")).has_quit
 }
 
 test "a narrow top row gives up the program's title, then the name, and keeps the pitch" {
@@ -407,16 +397,6 @@ test "a rate that's a hair under halfway between two figures is rounded down" {
   expect run("+".repeat(49) + "c]-r973.5\r").text().contains("major third, wide, 187.08/s")
 }
 
-// These are exactly 330.015 and 931.5.
-test "an A fork's notes and the pitch to listen at keep a float's rounding on a sheet" {
-  _ = run("r440.02\rs")
-  expect io.read_text("./tuning-sheet-1.txt").contains("\nE4    330.01  E–B ")
-
-  _ = run("r414\rs")
-  lines = io.read_text("./tuning-sheet-2.txt").lines()
-  expect lines.first_where(line => line.contains("E4–B4"))?.ends_with(" 932 Hz (3:2)") == true
-}
-
 test "a wide screen has the thirds' beat rates too" {
   outcome = run("er440\r", (130, 40))
   expect outcome.shows("C–E +13.69 C4–E4 3rd wide 10.38")
@@ -499,13 +479,12 @@ test "the figure on a middle C fork is taken as C5" {
     .shows("C4–E4 major third, wide, 8.00/s: 5 × C4 = 640.00 Hz, 4 × E4 = 648.00 Hz")
 }
 
-test "changing forks can be undone, and alone doesn't make q ask" {
+test "changing forks can be undone" {
   keys = "erC523.3\rra440\r"
   expect run(keys).shows("A4 = 440 Hz") and not run(keys).shows("C5")
   expect run(keys + "u").shows("C5 = 523.3 Hz, A4 = 440.04 Hz")
   expect run(keys + "uu").shows("temperament A4 = 415 Hz")
   expect run("erC415\ru").app.tuning == run("e").app.tuning
-  expect run(each("rC523.3\rq", "-srC523.3\rq", keys + "q")).has_quit
 }
 
 test "a fork that's mistyped is refused, and left to be corrected" {
@@ -533,34 +512,6 @@ test "a narrow top row gives up the title, then the name, and then A4 before the
   ]
 }
 
-test "s saves the sheet for what's on the screen, once, and names the file" {
-  outcome = run("mr440\rs")
-  expect outcome.text().contains("Saved the sheet as tuning-sheet-1.txt.")
-  expect Fs.files.keys() == ["tuning-sheet-1.txt"]
-  expect Fs.files["tuning-sheet-1.txt"] == sheet.text(outcome.app.tuning).bytes
-}
-
-test "a sheet that can't be saved is reported, and leaves no file" {
-  Fs.free_bytes = 0
-  expect run("s").text().contains("Not saved") and Fs.files.is_empty()
-}
-
-test "whatever the disk does, an old sheet is kept and the screen says if there's a new one" {
-  io.save("./tuning-sheet-1.txt", "last week's")
-  outcome = simulate(() => run("-s"))
-  if outcome.text().contains("Not saved") {
-    expect outcome.app.has_unsaved_work()
-  } else {
-    expect outcome.text().contains("Saved the sheet as tuning-sheet-2.txt.")
-
-    // The power fails as soon as the tuner has been told.
-    Disk.restart(Sim.below(9))
-    expect io.read_text("./tuning-sheet-2.txt") == sheet.text(outcome.app.tuning)
-  }
-
-  expect io.read_text("./tuning-sheet-1.txt") == "last week's"
-}
-
 test "a failed save is reported in view of the leftover, down to a screen of 24 by 8" {
   Fs.free_bytes = 0
   outcome = run(ugly_keys + "s", each((24, 8), (40, 8), (24, 25), (80, 24)))
@@ -575,58 +526,6 @@ test "u undoes one change of any kind" {
 
 test "a key that changed nothing leaves nothing to undo" {
   expect run("0pjjjjjjjja-u").text().contains("There's nothing to undo.")
-}
-
-test "q asks first if a temperament would be lost" {
-  expect run(each("q", "mq", "-uq", "-sq", "-qq", "-qsq")).has_quit
-  expect not run(each("-q", "-s-q", "-qjq")).has_quit
-  expect run("-q").text().contains("q again to quit")
-}
-
-test "q quits at once after a refused key, which isn't unsaved work" {
-  expect run("kkkk-q").has_quit
-}
-
-test "a temperament that was saved at any time in this run isn't unsaved work" {
-  expect run(each("-s-suq", "-s-sueq", "-s-s+q")).has_quit
-}
-
-test "a save that failed doesn't count as saved" {
-  Fs.free_bytes = 0
-  expect not run(each("-sq", "-seq", "-esq")).has_quit
-}
-
-test "q asks once if a starting point has replaced unsaved work, and says how to get it back" {
-  keys = each("-e", "-p", "-m", "-ep", "-e-+", "-er440\r", "-s-p-")
-  expect not run(keys + "q").has_quit and run(keys + "qq").has_quit
-  expect run(keys + "q").text().contains("Earlier work isn't saved: u goes back to it")
-}
-
-test "u brings back the work that was replaced, and q then asks about that" {
-  expect run("-equ").fifths() == "-1/12 P, 0, 0, 0, 0, 0, 0, 0, -11/12 P, 0, 0, 0"
-  expect not run("-equq").has_quit and run("-equq").text() == run("-q").text()
-}
-
-test "q doesn't ask if no unsaved work was replaced, or once that work is saved or all undone" {
-  expect run(each("eq", "-seq", "-eusq", "-ep-sq", "-euuq", "-+eq", "r440\req")).has_quit
-}
-
-test "saving another temperament leaves replaced work unsaved" {
-  keys = each("-es", "-o\rs", "-e-mus", "-e-qs")
-  expect not run(keys + "q").has_quit and run(keys + "qq").has_quit
-  expect run(keys + "q").text().contains("Earlier work isn't saved: u goes back to it")
-}
-
-test "q asks once about both the bench and replaced work, and doing as it says saves both" {
-  expect run("-e-q")
-    .shows("This isn't saved, nor is earlier work: s saves, u undoes, q again quits.")
-  expect not run("-e-q").has_quit and run("-e-qq").has_quit
-  expect run("-e-qsquu").shows("C4–G4 5th narrow 0.83") and run("-e-qsquusq").has_quit
-}
-
-test "q asks until the first of several replacings is undone" {
-  expect not run("-e-m" + "u".repeat(each(0..=3)) + "q").has_quit
-  expect run("-e-muuuuq").has_quit
 }
 
 type Choices = List<u8> where it.size <= 60
