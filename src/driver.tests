@@ -18,6 +18,8 @@ pub const halves = "]".repeat(7)
 pub const ugly_keys =
   halves + ("+".repeat(10) + "c" + "+".repeat(10) + "cj").repeat(12) + "[[[-c-[[-c-[-c-"
 
+pub const limit_refusal = "The limit is 5 commas of each kind, either way."
+
 pub const bold_red = Style { color: :red, bold: true }
 pub const green = Style { color: :green }
 
