@@ -18,7 +18,7 @@ test "the selection goes around the circle" {
   expect run("j".repeat(12)).app.selected == :c
 }
 
-test "the other keys for a job do the same as the first" {
+test "the arrows, h, l and = do the same as k, j, - and +" {
   (first, other) = each(("k", up), ("j", down), ("-", left), ("-", "h"), ("+", "l"), ("+", "="))
   expect run(other).app == run(first).app
 }

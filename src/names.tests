@@ -29,7 +29,7 @@ test "the bench's own eight names are refused, in any capitals" {
   expect read_name("{name} 2") is not none
 }
 
-test "so is a name that only spacing or an invisible character sets apart from one of them" {
+test "a name that differs from the bench's only in spacing or invisible characters is refused" {
   expect read_name(
     each("Young  II", "Young\u{a0}II", "Val\u{ad}lotti", "Vallotti \u{200b}")
   ) fails BadName.reserved

@@ -271,7 +271,10 @@ test "every size of step narrows by its own fraction of either comma" {
 }
 
 // Generated keys alone would seldom get so far.
-test "it's the same from a fifth that's at a limit" (presses: Presses, is_wide: Bool) {
+test "the bench does what the plain one does, from a fifth that's at a limit" (
+  presses: Presses,
+  is_wide: Bool,
+) {
   step: Press = if is_wide { :widen } else { :narrow }
   to_limit = List.filled(7, Press.coarser) + List.filled(11, step)
   expect_same_as_plain_bench(to_limit + presses)

@@ -4,7 +4,11 @@ import ./reference { Reference }
 import ./tuning { max_rate_error }
 
 // The program seldom needs this module, so the tests of its output seldom reach it.
-test "every count is the exact model's" (extreme: Extreme, reference: Reference, root: Note) {
+test "every count of beats to sixty places is the exact model's" (
+  extreme: Extreme,
+  reference: Reference,
+  root: Note,
+) {
   tuning = Tuning { temperament: extreme.temperament(), reference }
   for pair in [Pair.for_fifth(root), Pair.for_third(root)] {
     (a_second, a_minute) = exact_model.rate_texts(tuning, pair)

@@ -61,7 +61,7 @@ test "from a C fork with the wolf on C–G, the whole order goes down the circle
   expect rows[10..] == ["raise G4 D4–G4 wide 3.73", "check C4–G4 wide 16.35"]
 }
 
-test "the name is under the heading" {
+test "a sheet gives the temperament's name under its heading" {
   (absorber, name) = each((Note.g_sharp, "Vallotti"), (Note.c, "Untitled"))
   sheet = text(Tuning {
     temperament: model.edited(:vallotti, [:absorb(absorber)]),
@@ -229,7 +229,7 @@ test "the titles say what's in each column" {
   expect lines.has("Note Hz Fifth Commas Cents Third Cents")
 }
 
-// The tuner in the next test doesn't read the instructions, so change the two together.
+// The tuner below doesn't read the instructions, so change the two together.
 test "the instructions are to start each pair from pure" {
   (reference, first) = each(
     (Reference.a4(415), "Set A4 to the reference."),
@@ -239,15 +239,6 @@ test "the instructions are to start each pair from pure" {
   expected = "FOURTHS {first} Then, in this order, tune each pair pure, and raise or "
     + "lower the note shown until it beats at the rate given."
   expect sheet.words().list().join(" ").contains(expected)
-}
-
-test "a tuner who does just what the sheet says ends up in the temperament" (
-  preset: Preset,
-  edits: List<Edit>,
-) {
-  temperament = model.edited(preset, edits)
-  expect_sheet_leads_there(Tuning { temperament, reference: Reference.a4(415) }, "A4", 415.0)
-  expect_sheet_leads_there(Tuning { temperament, reference: Reference.c5(523.3) }, "C4", 261.65)
 }
 
 // The tuner sets one string from the fork, and can only tune by strings that are already set.
@@ -276,4 +267,13 @@ fn expect_sheet_leads_there(tuning: Tuning, first_note: Str, first_hertz: F64) {
   for note, hertz in model.frequencies_at(tuning.temperament, tuning.reference) {
     expect (strings[note] - hertz).abs() < 0.05
   }
+}
+
+test "a tuner who does just what the sheet says ends up in the temperament" (
+  preset: Preset,
+  edits: List<Edit>,
+) {
+  temperament = model.edited(preset, edits)
+  expect_sheet_leads_there(Tuning { temperament, reference: Reference.a4(415) }, "A4", 415.0)
+  expect_sheet_leads_there(Tuning { temperament, reference: Reference.c5(523.3) }, "C4", 261.65)
 }

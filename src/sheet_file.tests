@@ -32,7 +32,7 @@ test "if the next number is too large, the lowest free one is used" {
   expect io.read_text("./tuning-sheet-3.txt") == ""
 }
 
-test "so it is if the folder can't be listed" {
+test "if the folder can't be listed, a sheet gets the lowest free number" {
   for number in ["1", "3"] { io.save("./{file_name(number)}", "last week's") }
   Fs.list.answer_next(:failed(:denied))
   expect save("today's") == "tuning-sheet-2.txt"

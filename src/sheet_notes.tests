@@ -96,7 +96,7 @@ test "no note in a safe place changes any sheet, good or spoiled" (
   expect_no_change(sheet.text(tuning), note_of(pieces))
 }
 
-test "nor does any line of another sheet" {
+test "no line of another sheet changes a sheet, as a note in a safe place" {
   reference = Reference { fork: each(:a, :c), hertz: 440 }
   text = sheet.text(Tuning { temperament: Temperament.new(:kirnberger), reference })
   for line in other_sheet().lines() { expect_no_change(text, line) }

@@ -29,7 +29,7 @@ test "any sheet opens as exactly the tuning that it was saved from" (
   }
 }
 
-test "so does one with every setting at its limits, the absorber's too" {
+test "a sheet opens exactly with every setting at its limits, the absorber's too" {
   parts = (each(-4200, 4200), each(-4200, 4200))
   temperament = Extreme { settings: [parts; 12], absorber: each(Note.all) }.temperament()
   reference = Reference { fork: each(:a, :c), hertz: each(100, 1000) }
@@ -82,11 +82,11 @@ test "a sheet from before there were names opens, whatever its line endings and 
   expect read_sheet(text.replace("\n", each("\n", "\r\n"))) == old_tuning()
 }
 
-test "whatever bytes are added at the end, they don't matter" (notes: List<u8>) {
+test "no bytes that are added at a sheet's end change what it opens as" (notes: List<u8>) {
   expect read_sheet(concat([old_sheet, notes])) == old_tuning()
 }
 
-test "the rates and the cents don't count" {
+test "a sheet's rates and cents don't count when it's opened" {
   changed = old_sheet.replace("0.88", "9.99").replace("21.51", "1.00").replace("261.04", "?")
   expect read_sheet(changed) == old_tuning()
 }

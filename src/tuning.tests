@@ -104,7 +104,7 @@ test "every partial is right to the digits shown" (extreme: Extreme, reference: 
 }
 
 // With pure fifths or pure thirds, many of these pitches put a partial exactly halfway.
-test "so it is at each of a run of pitches, with either fork" {
+test "every partial is right at each of a run of pitches, with either fork" {
   (temperament, fork) = (Temperament.new(each(:pure, :meantone)), each(Fork.all))
   for hundredths in 0..50 {
     hertz = read_hertz("528.{hundredths.zero_pad(2)}") else panic("that's in range")

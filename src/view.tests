@@ -314,13 +314,13 @@ test "the question before quitting is whole on a screen of 24 by 8" {
     .shows("Earlier work isn't saved: u goes back to it, and q again quits.")
 }
 
-test "the question about earlier work gets the same room as the other" {
+test "q's question about earlier work comes first on a small screen" {
   app = run(each("-eq", "-mq", ugly_keys + "s-p" + ugly_keys + "q")).app
   expect app.notice is some(:quit_question(_)) and not app.has_unsaved_work()
   for columns in [24, 40, 80] { expect_room_for_what_matters(app, columns) }
 }
 
-test "so does the question about both" {
+test "q's question about both the bench and earlier work comes first on a small screen" {
   app = run(each("-e-q", "-m-q", "-p" + ugly_keys + "q")).app
   expect app.notice is some(:quit_question(message)) and message.contains("nor is earlier work")
   for columns in [24, 40, 80] { expect_room_for_what_matters(app, columns) }
