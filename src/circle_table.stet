@@ -2,6 +2,7 @@
 import extra/term_ui as ui
 import extra/tui { Run, Style }
 import ./app { App }
+import ./figures
 import ./notes { Note }
 import ./pair { Pair }
 import ./palette { fifth_style, third_bar, third_style }
@@ -76,7 +77,7 @@ fn pair_column(part: Part, tuning: Tuning, pair_on: fn(Note) -> Pair) -> Column 
 
 fn rate_column(part: Part, tuning: Tuning, pair_on: fn(Note) -> Pair) -> Column {
   Column(part, "Beats/s", 7, is_number: true, cell: root => {
-    Run { text: tuning.beat(pair_on(root)).rate_text(), style: Style { bold: true } }
+    Run { text: figures.beats_a_second(tuning.beat(pair_on(root))), style: Style { bold: true } }
   })
 }
 

@@ -1,4 +1,4 @@
-// Counts beats and cycles to some sixty places, for figures that a float is too coarse to round.
+// Partials and beat rates to some sixty places, for figures that a float is too coarse to round.
 import big { Integer }
 import ./commas { parts_per_comma }
 import ./notes { Note }
@@ -9,7 +9,7 @@ import ./tuning { Tuning }
 const places = 256
 const one = Integer.from_int(1).shl(places)
 
-// Far more than the error in a count, so that an exact half is always rounded up.
+// Far more than the error in a figure, so that an exact half is always rounded up.
 const slack = one.shr(200)
 
 const log_octave = log(2, 1)
@@ -54,19 +54,20 @@ fn frequency(tuning: Tuning, note: Note) -> Integer {
   divided(ratio.mul_int(tuning.reference.hertz.units), 1000 * tuning.reference.fork.multiple)
 }
 
-fn rounded(number: Integer) -> Int {
-  whole = number.add(one.shr(1)).add(slack).shr(places)
+// The frequency of one of the partials of `note`, in Hz.
+pub fn partial(tuning: Tuning, note: Note, number: Int) -> Integer {
+  frequency(tuning, note).mul_int(number)
+}
+
+// How often `pair` beats in a second.
+pub fn rate(tuning: Tuning, pair: Pair) -> Integer {
+  low = partial(tuning, pair.low, pair.interval.partials.0)
+  high = partial(tuning, pair.high, pair.interval.partials.1)
+  high.sub(low).abs()
+}
+
+// The whole number nearest to `scale` times `hertz`.
+pub fn rounded(hertz: Integer, scale: Int) -> Int {
+  whole = hertz.mul_int(scale).add(one.shr(1)).add(slack).shr(places)
   whole.to_int() else panic("the limits keep every partial to thousands of Hz")
-}
-
-// How often the string of `note` vibrates in so many seconds, to the nearest whole cycle.
-pub fn cycles(tuning: Tuning, note: Note, seconds: Int) -> Int {
-  rounded(frequency(tuning, note).mul_int(seconds))
-}
-
-// How often `pair` beats in so many seconds, to the nearest whole beat.
-pub fn count(tuning: Tuning, pair: Pair, seconds: Int) -> Int {
-  low = frequency(tuning, pair.low).mul_int(pair.interval.partials.0)
-  high = frequency(tuning, pair.high).mul_int(pair.interval.partials.1)
-  rounded(high.sub(low).abs().mul_int(seconds))
 }

@@ -1,7 +1,6 @@
 import ./exact_model
 import ./model { Extreme }
 import ./reference { Reference }
-import ./tuning { max_rate_error }
 
 // The program seldom needs this module, so the tests of its output seldom reach it.
 test "every count of beats to sixty places is the exact model's" (
@@ -12,23 +11,15 @@ test "every count of beats to sixty places is the exact model's" (
   tuning = Tuning { temperament: extreme.temperament(), reference }
   for pair in [Pair.for_fifth(root), Pair.for_third(root)] {
     (a_second, a_minute) = exact_model.rate_texts(tuning, pair)
-    expect a_second.replace(".", "").to_int() == count(tuning, pair, 100)
-    expect a_minute.to_int() == count(tuning, pair, 60)
+    expect a_second.replace(".", "").to_int() == rounded(rate(tuning, pair), 100)
+    expect a_minute.to_int() == rounded(rate(tuning, pair), 60)
   }
 }
 
-test "a float is only trusted where its error is far too small to matter" (
-  extreme: Extreme,
-  reference: Reference,
-  root: Note,
-) {
+test "every note to sixty places is the exact model's" (extreme: Extreme, reference: Reference) {
   tuning = Tuning { temperament: extreme.temperament(), reference }
-  for pair in [Pair.for_fifth(root), Pair.for_third(root)] {
-    rate = F64(count(tuning, pair, 1_000_000_000_000)) / 1e12
-    expect (tuning.beat(pair).rate() - rate).abs() < max_rate_error / 100.0
+  for note in Note.all {
+    hundredths = exact_model.frequency_text(tuning, note).replace(".", "").to_int()
+    expect hundredths == rounded(partial(tuning, note, 1), 100)
   }
-
-  // The eighth is the highest partial that's shown.
-  partial = F64(cycles(tuning, root, 8_000_000_000_000)) / 1e12
-  expect (8.0 * tuning.frequency(root) - partial).abs() < max_rate_error / 100.0
 }

@@ -1,6 +1,7 @@
 // The sheet that the tuner takes to the instrument, as plain text.
 import unicode { format_table }
 import unicode/wrapping
+import ./figures
 import ./notes { Note }
 import ./pair { Pair }
 import ./reference { Fork }
@@ -35,7 +36,7 @@ pub fn text(tuning: Tuning) -> Text {
 }
 
 fn pitch_lines(tuning: Tuning) -> Text {
-  a4 = "{tuning.a4_text()}. Every note is in the middle octave, from middle C (C4) to B4."
+  a4 = "{figures.a4_text(tuning)}. Every note is in the middle octave, from middle C (C4) to B4."
   if tuning.reference.fork == :a { a4 } else { "{a4}\nFork: {tuning.reference.text()}" }
 }
 
@@ -51,14 +52,13 @@ fn instructions(fork: Fork) -> Text {
 }
 
 fn beat_cells(beat: Beat) -> List<Text> {
-  (low_number, high_number) = beat.pair.interval.partials
   [
     beat.pair.name(),
     beat.pair.interval.title,
     beat.width.name,
-    beat.rate_text(),
-    "{beat.count(60)}",
-    "{beat.low_partial.to_fixed(0)} Hz ({low_number}:{high_number})",
+    figures.beats_a_second(beat),
+    figures.beats_a_minute(beat),
+    figures.listen_at(beat),
   ]
 }
 
@@ -96,7 +96,7 @@ fn circle_table(tuning: Tuning) -> Text {
     fifth = tuning.temperament.fifth(root)
     rows.push([
       root.middle_name(),
-      tuning.frequency_text(root),
+      figures.note_hertz(tuning, root),
       root.fifth_name(),
       fifth.fractions_text(),
       fifth.cents_text(),

@@ -117,7 +117,7 @@ fn expect_right_digits(tuning: Tuning) {
       (a_second, a_minute) = exact_model.rate_texts(tuning, pair)
       cells = rows.first_where(row => row[1] == pair.name()) else panic("no {pair.name()}")
       expect cells[4] == a_second and cells[5] == a_minute
-      expect tuning.beat(pair).rate_text() == a_second
+      expect figures.beats_a_second(tuning.beat(pair)) == a_second
     }
   }
 }

@@ -1,17 +1,20 @@
 // A temperament at a reference pitch: the frequencies of its notes, and the beats between them.
+// They're floats here, and figures.stet rounds them for printing.
 import ./commas { Commas, Width }
 import ./heights { harmonic, pitch, semitone }
 import ./names { Name, default_name }
 import ./notes { Note }
 import ./pair { Pair }
-import ./precise
 import ./reference { Reference }
 import ./temperament { Preset, Temperament }
 
 pub data Tuning { temperament: Temperament, reference: Reference, name: Name? = none }
 
-// What a tuner hears in a pair. The partials are the two that nearly coincide, in Hz.
-pub data Beat { tuning: Tuning, pair: Pair, low_partial: F64, high_partial: F64, width: Width }
+// The partial of `note` that's `number` times its frequency. The first is the note itself.
+pub data Partial { note: Note, number: Int, hertz: F64 }
+
+// What a tuner hears in a pair. The partials are the two that nearly coincide.
+pub data Beat { tuning: Tuning, pair: Pair, low: Partial, high: Partial, width: Width }
 
 // The name that it goes by, on the screen and on a sheet.
 pub fn Tuning.title(self) -> Text {
@@ -23,11 +26,6 @@ pub fn Tuning.title(self) -> Text {
 
   name = @name else return default_name(@temperament)
   name.text
-}
-
-// The other players' A, whichever the fork.
-pub fn Tuning.a4_text(self) -> Text {
-  if @reference.fork == :a { @reference.text() } else { "A4 = {@frequency_text(:a)} Hz" }
 }
 
 // How far `note` is above the key that's set from the fork: so many equal semitones, and an amount
@@ -58,17 +56,8 @@ pub fn Tuning.frequency(self, note: Note) -> F64 {
   F64(@reference.hertz) / F64(@reference.fork.multiple) * (cents / 1200.0).exp2()
 }
 
-// With a C fork, C4 and A4 are often exactly halfway between two figures, where a float could go
-// either way. An A fork keeps the float's figure, so that its sheets stay the same byte for byte.
-pub fn Tuning.frequency_text(self, note: Note) -> Text {
-  match @reference.fork {
-    :a => @frequency(note).to_fixed(2)
-    :c => hundredths_text(precise.cycles(self, note, 100))
-  }
-}
-
-fn hundredths_text(hundredths: Int) -> Text {
-  "{hundredths / 100}.{(hundredths % 100).zero_pad(2)}"
+pub fn Tuning.partial(self, note: Note, number: Int) -> Partial {
+  Partial { note, number, hertz: F64(number) * @frequency(note) }
 }
 
 pub fn Tuning.beat(self, pair: Pair) -> Beat {
@@ -85,8 +74,8 @@ pub fn Tuning.beat(self, pair: Pair) -> Beat {
   Beat {
     tuning: self,
     pair,
-    low_partial: F64(low_number) * @frequency(pair.low),
-    high_partial: F64(high_number) * @frequency(pair.high),
+    low: @partial(pair.low, low_number),
+    high: @partial(pair.high, high_number),
     // This comes from the exact amounts, since rounding could tip a pure pair's partials either
     // way.
     width: pair.error(@temperament).width(),
@@ -95,38 +84,5 @@ pub fn Tuning.beat(self, pair: Pair) -> Beat {
 
 // Beats a second. A pure pair's partials coincide exactly, even where their floats round apart.
 pub fn Beat.rate(self) -> F64 {
-  if @width == :pure { 0.0 } else { (@high_partial - @low_partial).abs() }
-}
-
-// Within the limits, a rate's or a partial's float is never off by a hundredth of this many Hz.
-pub const max_rate_error = 1e-7
-
-// The cycles in so many seconds, to the nearest whole one. It's none if that's too near halfway for
-// a float to tell.
-fn rounded_cycles(hertz: F64, seconds: Int) -> Int? {
-  estimate = hertz * F64(seconds)
-  if (estimate - estimate.floor() - 0.5).abs() <= max_rate_error * F64(seconds) { return none }
-  estimate.round().to_int() else panic("the limits keep every partial to thousands of Hz")
-}
-
-// The beats in so many seconds, to the nearest whole one. Every printed rate comes from here.
-pub fn Beat.count(self, seconds: Int) -> Int {
-  rounded_cycles(@rate(), seconds) else precise.count(@tuning, @pair, seconds)
-}
-
-pub fn Beat.rate_text(self) -> Text { hundredths_text(@count(100)) }
-
-// As in "4 × D4 = 1174.66 Hz". One that's exactly halfway is rounded up.
-fn Tuning.partial_text(self, note: Note, number: Int) -> Text {
-  hundredths = rounded_cycles(F64(number) * @frequency(note), 100)
-    else precise.cycles(self, note, number * 100)
-  "{number} × {note.middle_name()} = {hundredths_text(hundredths)} Hz"
-}
-
-// As in "D4–G4 fourth, wide, 1.33/s: 4 × D4 = 1174.66 Hz, 3 × G4 = 1175.99 Hz".
-pub fn Beat.explanation(self) -> Text {
-  (low_number, high_number) = @pair.interval.partials
-  low = @tuning.partial_text(@pair.low, low_number)
-  high = @tuning.partial_text(@pair.high, high_number)
-  "{@pair.name()} {@pair.interval.title}, {@width.name}, {@rate_text()}/s: {low}, {high}"
+  if @width == :pure { 0.0 } else { (@high.hertz - @low.hertz).abs() }
 }

@@ -1,12 +1,12 @@
 import ./commas { Commas }
-import ./exact_model
+import ./figures
 import ./model { Edit, Extreme }
-import ./reference { Fork, ForkHertz, read_hertz }
+import ./reference { ForkHertz }
 import ./temperament { Preset }
 
 fn describe(preset: Preset, a4: ForkHertz, pair: Pair) -> Text {
   beat = Tuning { temperament: Temperament.new(preset), reference: Reference.a4(a4) }.beat(pair)
-  "{pair.name()} {beat.width.name} {beat.rate_text()}"
+  "{pair.name()} {beat.width.name} {figures.beats_a_second(beat)}"
 }
 
 test "equal temperament beats at the rates in the piano tuners' tables" {
@@ -28,7 +28,7 @@ test "a pure interval doesn't beat beside a fifth that's at its limits" {
   var temperament = Temperament.new(:pure)
   temperament.set_fifth(:c, Commas { pythagorean: -4200, syntonic: -4200 })
   beat = Tuning { temperament, reference: Reference.a4(415) }.beat(Pair.for_fifth(:e_flat))
-  expect beat.width == :pure and beat.rate() == 0.0 and beat.rate_text() == "0.00"
+  expect beat.width == :pure and beat.rate() == 0.0 and figures.beats_a_second(beat) == "0.00"
 }
 
 test "A4 is at the reference pitch wherever the leftover goes" {
@@ -42,13 +42,6 @@ test "with a C fork, C4 is exactly half of it in any temperament" (
 ) {
   tuning = Tuning { temperament: extreme.temperament(), reference: Reference.c5(c5) }
   expect tuning.frequency(:c) == F64(c5) / 2.0
-}
-
-// In pure fifths A4 is 27/32 of C5, so 524 gives 442.125 and 516 gives 435.375.
-test "the A4 of a C fork has two decimals, and is rounded up from exactly halfway" {
-  (c5, a4) = each((ForkHertz(512), "432.00"), (524, "442.13"), (516, "435.38"), (100, "84.38"))
-  tuning = Tuning { temperament: Temperament.new(:pure), reference: Reference.c5(c5) }
-  expect tuning.a4_text() == "A4 = {a4} Hz"
 }
 
 test "every pair beats as it does in the plain model" (
@@ -82,32 +75,5 @@ test "every rate is right to four figures, however high or low the notes have go
       rate = if heard.width == "pure" { 0.0 } else { heard.rate }
       expect beat.width.name == heard.width and (beat.rate() - rate).abs() <= 1e-4 * rate
     }
-  }
-}
-
-fn expect_exact_partials(tuning: Tuning) {
-  for root in Note.all {
-    for pair in [Pair.for_fifth(root), Pair.for_third(root)] {
-      beat = tuning.beat(pair)
-      shown = beat.explanation().split_text(" = ").map(part => Text(part.cut(' ').0))
-      expect shown[1] == exact_model.partial_text(tuning, pair.low, pair.interval.partials.0)
-      expect shown[2] == exact_model.partial_text(tuning, pair.high, pair.interval.partials.1)
-      expect beat.width != :pure or shown[1] == shown[2]
-    }
-  }
-}
-
-test "every partial is right to the digits shown" (extreme: Extreme, reference: Reference) {
-  for temperament in [extreme.temperament(), Temperament.new(:pure)] {
-    expect_exact_partials(Tuning { temperament, reference })
-  }
-}
-
-// With pure fifths or pure thirds, many of these pitches put a partial exactly halfway.
-test "every partial is right at each of a run of pitches, with either fork" {
-  (temperament, fork) = (Temperament.new(each(:pure, :meantone)), each(Fork.all))
-  for hundredths in 0..50 {
-    hertz = read_hertz("528.{hundredths.zero_pad(2)}") else panic("that's in range")
-    expect_exact_partials(Tuning { temperament, reference: Reference { fork, hertz } })
   }
 }

@@ -4,6 +4,7 @@ import extra/term_ui as ui
 import extra/tui { Run, Style }
 import ./app { App, Notice }
 import ./circle_table { absorber_mark }
+import ./figures
 import ./pair { Pair }
 import ./palette { done_style, fifth_style, refusal_style }
 import ./picker_table
@@ -86,7 +87,7 @@ fn title_line(tuning: Tuning) {
 
 fn pitches_text(tuning: Tuning) -> Text {
   fork = tuning.reference.text()
-  if tuning.reference.fork == :a { fork } else { "{fork}, {tuning.a4_text()}" }
+  if tuning.reference.fork == :a { fork } else { "{fork}, {figures.a4_text(tuning)}" }
 }
 
 // This wraps, so that no part of it is ever cut off.
@@ -97,7 +98,7 @@ fn leftover_line(temperament: Temperament) {
 
 fn circle_and_partials(app: App, columns: Size, rows: Size) -> Room {
   pairs = [Pair.for_fifth(app.selected), Pair.for_third(app.selected)]
-  partials = pairs.map(pair => app.tuning.beat(pair).explanation()).join("\n")
+  partials = pairs.map(pair => figures.explanation(app.tuning.beat(pair))).join("\n")
   with_trimmings(columns, rows, partials, () => circle_table.show(app))
 }
 
