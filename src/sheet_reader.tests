@@ -131,6 +131,20 @@ test "outside the safe places, a note that reads as part of the sheet counts" {
     == "its G–D isn't an amount that the keys can make"
 }
 
+test "a row's commas start at the first mention of its fifth, even inside another word" {
+  expect refusal("261.04  C–G", "261.04 (C–G) C–G")
+    == "its C–G isn't an amount that the keys can make"
+  expect refusal("261.04  C–G", "261.04 (C–G)") == "it has no row for C–G"
+}
+
+test "a row ends at the figure after its third's name, even if that comes before its fifth's" {
+  expect refusal("261.04  C–G", "C–E 261.04  C–G") == "it has no row for C–G"
+}
+
+test "the spacing of a sheet's A4 doesn't count" {
+  expect refusal("A4 = 440 Hz", "A4\t=   440 Hz") == "it opens"
+}
+
 test "a row that has lost its third's cents still takes a note" {
   row_end = each("0.00", "0.00  G–B", "0.00  G–B ?")
   expect read_sheet(old_sheet.replace("0.00  G–B    +21.51", "{row_end} was -1/6 P"))
