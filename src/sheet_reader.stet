@@ -4,6 +4,7 @@ import ./commas { Commas, read_fractions }
 import ./names { Name, read_name }
 import ./notes { Note }
 import ./reference { ForkHertz, Reference, read_hertz }
+import ./sheet_line { Line, read_line }
 import ./temperament { Temperament, max_commas }
 import ./tuning { Tuning }
 
@@ -31,14 +32,15 @@ pub fn read_sheet(sheet: [u8]) -> Tuning {
 
 // The tuner's notes needn't even be UTF-8. They may be between the headings, after a row of the
 // last table, or below the F–C row, which ends the sheet.
-fn lines_without_notes(sheet: [u8]) -> List<List<u8>> {
+fn lines_without_notes(sheet: [u8]) -> List<Line> {
   headings = find_headings(sheet)
-  var lines = List<List<u8>>()
-  for at, line in sheet.split('\n') {
+  var lines = List<Line>()
+  for at, bytes in sheet.split('\n') {
     if headings is some((upper, lower)) and upper < at < lower { continue }
-    kept = up_to_last_figure(line.trim())
-    lines.push(kept)
-    if is_row(kept, :f) { break }
+    line = read_line(bytes.trim())
+    is_last = line.row?.root == :f
+    lines.push(line)
+    if is_last { break }
   }
 
   lines
@@ -56,51 +58,26 @@ fn find_headings(sheet: [u8]) -> (Int, Int)? {
   none
 }
 
-// Drops the note from a row of the last table, and leaves any other line. A row's last figure is
-// the second after its fifth's name, and comes just after its third's. Either name will do to find
-// it, in case the other has been spoiled.
-fn up_to_last_figure(line: [u8]) -> List<u8> {
-  root = Note.all.first_where(each => starts_with_root(line, each)) else return line
-  (fifth, third) = (root.fifth_name(), root.third_name())
-  words = line.words().list()
-  fifth_at = words.find(fifth.bytes) else words.size
-  var end = words.size, figures = 0
-  for at in 1..words.size {
-    follows_third = words[at - 1] == third.bytes
-    if is_figure(words[at]) and (at > fifth_at or follows_third) {
-      end = at + 1
-      figures += 1
-      if figures == 2 or follows_third { break }
-    }
-  }
-
-  words[..end].join(" ")
-}
-
-// Unlike an amount of commas, a figure has a decimal point.
-fn is_figure(word: [u8]) -> Bool { word.has('.') and word.to_float() is not none }
-
-fn starts_with_root(line: [u8], root: Note) -> Bool {
-  line.strip_prefix(root.label) is some(rest) and rest.starts_with("4")
-}
-
-// Whether `line` is the last table's row for `root`, as in "C4  261.04  C–G  -1/12 P  -1.96 …".
-fn is_row(line: [u8], root: Note) -> Bool {
-  starts_with_root(line, root) and line.words().any(word => word == root.fifth_name().bytes)
-}
-
 // The line that gives `what`, if there is one. Of two, there's no telling which is meant.
-fn find_line(lines: [List<u8>], what: Str, gives_it: fn([u8]) -> Bool) -> Text? {
+fn find_line(lines: [Line], what: Str, gives_it: fn(Line) -> Bool) -> Line? {
   found = lines.filter(line => gives_it(line))
   if found.size > 1 { fail bad_sheet("it gives {what} twice") }
-  line = (try found.first()).utf8() else fail bad_sheet("{what} isn't UTF-8 text")
-  Text(line)
+  line = try found.first()
+  if line.text.utf8() is none { fail bad_sheet("{what} isn't UTF-8 text") }
+  line
+}
+
+// What follows `label`, on the line that starts with it.
+fn find_labeled(lines: [Line], what: Str, label: Str) -> Text? {
+  line = try find_line(lines, what, each => each.text.starts_with(label))
+  text = line.text.utf8() else panic("find_line has checked that")
+  Text(text.trim_prefix(label))
 }
 
 // Older sheets have no name, and one that only the bench gives isn't the tuner's.
-fn find_name(lines: [List<u8>]) -> Name? {
-  line = try find_line(lines, "the name", each => each.starts_with("Name:"))
-  read_name(line.trim_prefix("Name:")) catch problem {
+fn find_name(lines: [Line]) -> Name? {
+  name = try find_labeled(lines, "the name", "Name:")
+  read_name(name) catch problem {
     match problem {
       :reserved => none
       :too_long => fail bad_sheet("its name is too long")
@@ -110,15 +87,14 @@ fn find_name(lines: [List<u8>]) -> Name? {
 }
 
 // With a C fork, the sheet's A4 doesn't count. It's rounded, and may be outside a fork's range.
-fn find_reference(lines: [List<u8>]) -> Reference {
-  if find_line(lines, "the fork", each => each.starts_with("Fork:")) is some(fork_line) {
-    pitch = fork_line.strip_prefix("Fork: C5 = ") else fail bad_sheet("its fork isn't a C5")
+fn find_reference(lines: [Line]) -> Reference {
+  if find_labeled(lines, "the fork", "Fork:") is some(fork) {
+    pitch = fork.strip_prefix(" C5 = ") else fail bad_sheet("its fork isn't a C5")
     return Reference.c5(read_pitch(pitch))
   }
 
-  line = find_line(lines, "the pitch", each => each.starts_with("A4 = "))
-    else fail bad_sheet("it has no pitch")
-  Reference.a4(read_pitch(line.trim_prefix("A4 = ")))
+  pitch = find_labeled(lines, "the pitch", "A4 = ") else fail bad_sheet("it has no pitch")
+  Reference.a4(read_pitch(pitch))
 }
 
 // As in "440 Hz", whatever follows that.
@@ -128,9 +104,8 @@ fn read_pitch(text: Str) -> ForkHertz {
 }
 
 // As in "Leftover -21.51¢ (-11/12 P) goes to G♯–E♭, which is 21.51¢ narrow."
-fn find_leftover(lines: [List<u8>]) -> (Commas, Note) {
-  line = find_line(lines, "the leftover", each => each.starts_with("Leftover "))
-    else fail bad_sheet("it has no leftover")
+fn find_leftover(lines: [Line]) -> (Commas, Note) {
+  line = find_labeled(lines, "the leftover", "Leftover ") else fail bad_sheet("it has no leftover")
   (commas, some(rest)) =
     (line.cut('(').1 else "").cut(')') else fail bad_sheet("it has no leftover in commas")
   leftover = read_fractions(if commas == "none" { "0" } else { commas })
@@ -141,14 +116,9 @@ fn find_leftover(lines: [List<u8>]) -> (Commas, Note) {
   (leftover, absorber)
 }
 
-fn find_fifth(lines: [List<u8>], root: Note) -> Commas {
+fn find_fifth(lines: [Line], root: Note) -> Commas {
   name = root.fifth_name()
-  line = find_line(lines, name, each => is_row(each, root))
+  row = find_line(lines, name, each => each.row?.root == root)?.row
     else fail bad_sheet("it has no row for {name}")
-
-  // The commas come after the fifth's name, and end with the last S or P, or else are a plain 0.
-  words = line.cut_text(name).1?.words().list() else panic("a row has its fifth's name")
-  last = words.find_last_where(word => word == "S" or word == "P") else 0
-  read_fractions(words.first_items(last + 1).join(" "))
-    else fail bad_sheet("its {name} isn't an amount that the keys can make")
+  row.commas else fail bad_sheet("its {name} isn't an amount that the keys can make")
 }
