@@ -15,6 +15,7 @@
 import big { Integer }
 import ./notes { Note }
 import ./precise
+import ./sheet_labels as labels
 import ./tuning { Beat, Partial, Tuning }
 
 // Within the limits, the float of a rate or a partial is never off by a hundredth of this many Hz.
@@ -66,7 +67,7 @@ pub fn listen_at(beat: Beat) -> Text {
 // The other players' A, whichever the fork.
 pub fn a4_text(tuning: Tuning) -> Text {
   if tuning.reference.fork == :a { return tuning.reference.text() }
-  "A4 = {note_hertz(tuning, :a)} Hz"
+  "{labels.a4}{note_hertz(tuning, :a)} {labels.hertz}"
 }
 
 // As in "D4–G4 fourth, wide, 1.33/s: 4 × D4 = 1174.66 Hz, 3 × G4 = 1175.99 Hz".

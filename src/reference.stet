@@ -1,5 +1,6 @@
 // The pitch that the tuner starts from: which fork, and what's stamped on it.
 import ./notes { Note }
+import ./sheet_labels as labels
 
 pub type Hertz = Decimal(3)
 
@@ -8,8 +9,8 @@ pub type ForkHertz = Hertz where 100 <= it <= 1000
 // `note` is the key of the middle octave that's set from the fork, and the fork's frequency is
 // `multiple` times that key's.
 pub table Fork | label: Str | note: Note | multiple: Int {
-  a            | "A4"       | :a         | 1
-  c            | "C5"       | :c         | 2
+  a            | labels.a4  | :a         | 1
+  c            | labels.c5  | :c         | 2
 }
 
 pub data Reference { fork: Fork, hertz: ForkHertz }
@@ -24,7 +25,7 @@ pub fn Reference.a4(hertz: ForkHertz) -> Reference { Reference { fork: :a, hertz
 pub fn Reference.c5(hertz: ForkHertz) -> Reference { Reference { fork: :c, hertz } }
 
 pub fn Reference.text(self) -> Text {
-  "{@fork.label} = {@hertz.text().without_trailing_zeros()} Hz"
+  "{@fork.label}{@hertz.text().without_trailing_zeros()} {labels.hertz}"
 }
 
 pub fn read_hertz(text: Str) -> ForkHertz? { ForkHertz.of(try Hertz.read(text.trim())) }

@@ -5,6 +5,7 @@ import ./figures
 import ./notes { Note }
 import ./pair { Pair }
 import ./reference { Fork }
+import ./sheet_labels as labels
 import ./tuning { Beat, Tuning }
 import ./tuning_order { tuning_order }
 
@@ -16,19 +17,19 @@ const beat_alignments: List<unicode.Align> = [:left, :left, :left, :right, :righ
 pub fn text(tuning: Tuning) -> Text {
   """
     HARPSICHORD TUNING SHEET
-    Name: {tuning.title()}
+    {labels.name} {tuning.title()}
 
     {pitch_lines(tuning)}
     {tuning.temperament.leftover_text()}
 
-    FIFTHS AND FOURTHS
+    {labels.fifths_heading}
     {instructions(tuning.reference.fork)}
 
     {fifths_table(tuning)}
     THIRDS AND SIXTHS, TO CHECK BY
 
     {thirds_table(tuning)}
-    THE TEMPERAMENT
+    {labels.temperament_heading}
     P is the Pythagorean comma and S the syntonic. Cents are from pure.
 
     {circle_table(tuning)}
@@ -37,7 +38,7 @@ pub fn text(tuning: Tuning) -> Text {
 
 fn pitch_lines(tuning: Tuning) -> Text {
   a4 = "{figures.a4_text(tuning)}. Every note is in the middle octave, from middle C (C4) to B4."
-  if tuning.reference.fork == :a { a4 } else { "{a4}\nFork: {tuning.reference.text()}" }
+  if tuning.reference.fork == :a { a4 } else { "{a4}\n{labels.fork} {tuning.reference.text()}" }
 }
 
 table first_instruction(fork: Fork) -> Str {
@@ -90,6 +91,7 @@ fn thirds_table(tuning: Tuning) -> Text {
   beats_table(tuning, "Third", Note.all.map(root => (root.third_name(), Pair.for_third(root))))
 }
 
+// sheet_line.stet reads these rows back, and depends on the order of their columns.
 fn circle_table(tuning: Tuning) -> Text {
   var rows: List<List<Text>> = [["Note", "Hz", "Fifth", "Commas", "Cents", "Third", "Cents"]]
   for root in Note.all {

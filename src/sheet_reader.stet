@@ -4,6 +4,7 @@ import ./commas { Commas, read_fractions }
 import ./names { Name, read_name }
 import ./notes { Note }
 import ./reference { ForkHertz, Reference, read_hertz }
+import ./sheet_labels as labels
 import ./sheet_line { Line, read_line }
 import ./temperament { Temperament, max_commas }
 import ./tuning { Tuning }
@@ -51,8 +52,8 @@ fn lines_without_notes(sheet: [u8]) -> List<Line> {
 fn find_headings(sheet: [u8]) -> (Int, Int)? {
   var upper: Int? = none
   for at, line in sheet.split('\n') {
-    if line.trim() == "FIFTHS AND FOURTHS" { upper = at }
-    if line.trim() == "THE TEMPERAMENT" and upper is some(above) { return (above, at) }
+    if line.trim() == labels.fifths_heading { upper = at }
+    if line.trim() == labels.temperament_heading and upper is some(above) { return (above, at) }
   }
 
   none
@@ -76,7 +77,7 @@ fn find_labeled(lines: [Line], what: Str, label: Str) -> Text? {
 
 // Older sheets have no name, and one that only the bench gives isn't the tuner's.
 fn find_name(lines: [Line]) -> Name? {
-  name = try find_labeled(lines, "the name", "Name:")
+  name = try find_labeled(lines, "the name", labels.name)
   read_name(name) catch problem {
     match problem {
       :reserved => none
@@ -88,29 +89,30 @@ fn find_name(lines: [Line]) -> Name? {
 
 // With a C fork, the sheet's A4 doesn't count. It's rounded, and may be outside a fork's range.
 fn find_reference(lines: [Line]) -> Reference {
-  if find_labeled(lines, "the fork", "Fork:") is some(fork) {
-    pitch = fork.strip_prefix(" C5 = ") else fail bad_sheet("its fork isn't a C5")
+  if find_labeled(lines, "the fork", labels.fork) is some(fork) {
+    pitch = fork.strip_prefix(" {labels.c5}") else fail bad_sheet("its fork isn't a C5")
     return Reference.c5(read_pitch(pitch))
   }
 
-  pitch = find_labeled(lines, "the pitch", "A4 = ") else fail bad_sheet("it has no pitch")
+  pitch = find_labeled(lines, "the pitch", labels.a4) else fail bad_sheet("it has no pitch")
   Reference.a4(read_pitch(pitch))
 }
 
 // As in "440 Hz", whatever follows that.
 fn read_pitch(text: Str) -> ForkHertz {
-  (figure, some(_)) = text.cut_text("Hz") else fail bad_sheet("it has no pitch in Hz")
+  (figure, some(_)) = text.cut_text(labels.hertz) else fail bad_sheet("it has no pitch in Hz")
   read_hertz(figure) else fail bad_sheet("its pitch isn't 100 to 1000 Hz, with up to 3 decimals")
 }
 
 // As in "Leftover -21.51¢ (-11/12 P) goes to G♯–E♭, which is 21.51¢ narrow."
 fn find_leftover(lines: [Line]) -> (Commas, Note) {
-  line = find_labeled(lines, "the leftover", "Leftover ") else fail bad_sheet("it has no leftover")
+  line =
+    find_labeled(lines, "the leftover", labels.leftover) else fail bad_sheet("it has no leftover")
   (commas, some(rest)) =
     (line.cut('(').1 else "").cut(')') else fail bad_sheet("it has no leftover in commas")
-  leftover = read_fractions(if commas == "none" { "0" } else { commas })
+  leftover = read_fractions(if commas == labels.no_leftover { "0" } else { commas })
     else fail bad_sheet("its leftover isn't an amount that the keys can make")
-  fifth_name = rest.trim_prefix(" goes to ").cut(',').0
+  fifth_name = rest.trim_prefix(labels.goes_to).cut(',').0
   absorber = Note.all.first_where(root => root.fifth_name() == fifth_name)
     else fail bad_sheet("it doesn't say which fifth has the leftover")
   (leftover, absorber)

@@ -5,6 +5,7 @@
 // the settings leave over is added to one of them, the absorber.
 import ./commas { Commas, parts_per_comma }
 import ./notes { Note }
+import ./sheet_labels as labels
 
 pub table Preset | title: Str {
   pure           | "pure fifths"
@@ -194,6 +195,7 @@ pub fn Temperament.leftover_text(self) -> Text {
     "{fifth.cents().abs().to_fixed(2)}¢ {fifth.width().name}"
   }
 
-  fractions = if leftover == Commas {} { "none" } else { leftover.fractions_text() }
-  "Leftover {leftover.cents_text()}¢ ({fractions}) goes to {name}, which is {outcome}."
+  fractions = if leftover == Commas {} { labels.no_leftover } else { leftover.fractions_text() }
+  amount = "{leftover.cents_text()}¢ ({fractions})"
+  "{labels.leftover}{amount}{labels.goes_to}{name}, which is {outcome}."
 }
