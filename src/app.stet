@@ -3,7 +3,7 @@ import ./commas { Commas }
 import ./names { read_name }
 import ./notes { Note }
 import ./picker { Picker }
-import ./reference { Reference, read_reference }
+import ./reference { Reference, allowed_hertz, read_reference }
 import ./step { Step }
 import ./temperament { Preset, Temperament, is_allowed, max_commas }
 import ./tuning { Tuning }
@@ -197,7 +197,7 @@ pub fn App.enter_answer(edit self) {
   var changed = copy @tuning
   match subject {
     :reference => changed.reference = read_reference(typed) else {
-      @notice = :refused("Type 100 to 1000 Hz, with up to 3 decimals. Only A or C may come first.")
+      @notice = :refused("Type {allowed_hertz}. Only A or C may come first.")
       return
     }
     :name => changed.name = read_name(typed) catch problem {

@@ -5,14 +5,14 @@ import ./temperament { Preset, Temperament }
 const untitled = "Untitled"
 
 // A letter with its accents counts as one.
-const max_characters = 30
+pub const max_characters = 30
 
 // A name that the tuner has given. Only `read_name` makes one.
 pub type Name { pub readonly text: Text }
   claim @text != untitled and every preset: Preset { @text != preset.title }
 
 pub table BadName | message: Str {
-  too_long        | "A name can have up to 30 characters."
+  too_long        | "A name can have up to {max_characters} characters."
   unprintable     | "A name can't have control characters."
   reserved        | "Only the bench gives that name."
 }

@@ -3,6 +3,7 @@ import big { Integer }
 import ./commas { parts_per_comma }
 import ./notes { Note }
 import ./pair { Pair }
+import ./reference { Hertz }
 import ./tuning { Tuning }
 
 // Each Integer here has this many binary places.
@@ -11,6 +12,8 @@ const one = Integer.from_int(1).shl(places)
 
 // Far more than the error in a figure, so that an exact half is always rounded up.
 const slack = one.shr(200)
+
+const units_per_hertz = Hertz(1).units
 
 const log_octave = log(2, 1)
 const log_pythagorean = log(531441, 524288)
@@ -51,7 +54,10 @@ fn frequency(tuning: Tuning, note: Note) -> Integer {
   equal = divided(log_octave.mul_int(semitones), 12)
   parts = log_pythagorean.mul_int(amount.pythagorean).add(log_syntonic.mul_int(amount.syntonic))
   ratio = exp(equal.add(divided(parts, parts_per_comma)))
-  divided(ratio.mul_int(tuning.reference.hertz.units), 1000 * tuning.reference.fork.multiple)
+  divided(
+    ratio.mul_int(tuning.reference.hertz.units),
+    units_per_hertz * tuning.reference.fork.multiple,
+  )
 }
 
 // The frequency of one of the partials of `note`, in Hz.

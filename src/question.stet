@@ -3,6 +3,7 @@
 import extra/term_ui as ui
 import extra/tui { Style }
 import ./app { App, Subject }
+import ./names { max_characters }
 import ./palette { refusal_style }
 
 table title(subject: Subject) -> Str {
@@ -10,9 +11,9 @@ table title(subject: Subject) -> Str {
   :name      => "Name of this temperament"
 }
 
-table placeholder(subject: Subject) -> Str {
+table placeholder(subject: Subject) -> Text {
   :reference => "such as 415 or C523.3"
-  :name      => "up to 30 characters, or none to remove your name"
+  :name      => "up to {max_characters} characters, or none to remove your name"
 }
 
 pub fn ask(edit app: App, subject: Subject, has_border: Bool) {

@@ -115,6 +115,11 @@ test "a name that can't be seen removes mine" {
   expect run("nMine\rn\u{200b}\r").name() == "pure fifths"
 }
 
+test "the question and the refusal both give the limit on a name" {
+  expect run("n").shows("up to 30 characters, or none to remove your name")
+  expect run("n{"a".repeat(31)}\r").shows("A name can have up to 30 characters.")
+}
+
 test "a name that's refused is left to be corrected" {
   typed = each("vallotti", "UNTITLED", "a".repeat(31))
   app = run("n{typed}\r").app

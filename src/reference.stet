@@ -4,7 +4,16 @@ import ./sheet_labels as labels
 
 pub type Hertz = Decimal(3)
 
-pub type ForkHertz = Hertz where 100 <= it <= 1000
+const min_hertz: Hertz = 100
+const max_hertz: Hertz = 1000
+
+pub type ForkHertz = Hertz where min_hertz <= it <= max_hertz
+
+// What a ForkHertz may be, for a refusal to say.
+pub const allowed_hertz =
+  "{figure_text(min_hertz)} to {figure_text(max_hertz)} Hz, with up to {Hertz.places} decimals"
+
+fn figure_text(hertz: Hertz) -> Text { hertz.text().without_trailing_zeros() }
 
 // `note` is the key of the middle octave that's set from the fork, and the fork's frequency is
 // `multiple` times that key's.
@@ -15,7 +24,8 @@ pub table Fork | label: Str | note: Note | multiple: Int {
 
 pub data Reference { fork: Fork, hertz: ForkHertz }
 
-// Whatever code sets the reference, it can't be outside the owner's range.
+// Whatever code sets the reference, it can't be outside the owner's range. The claim has its own
+// copy of the limits.
 pub proof fn the_reference_is_in_range(reference: Reference) {
   claim 100 <= reference.hertz <= 1000
 }
@@ -24,9 +34,7 @@ pub fn Reference.a4(hertz: ForkHertz) -> Reference { Reference { fork: :a, hertz
 
 pub fn Reference.c5(hertz: ForkHertz) -> Reference { Reference { fork: :c, hertz } }
 
-pub fn Reference.text(self) -> Text {
-  "{@fork.label}{@hertz.text().without_trailing_zeros()} {labels.hertz}"
-}
+pub fn Reference.text(self) -> Text { "{@fork.label}{figure_text(@hertz)} {labels.hertz}" }
 
 pub fn read_hertz(text: Str) -> ForkHertz? { ForkHertz.of(try Hertz.read(text.trim())) }
 

@@ -3,7 +3,7 @@
 import ./commas { Commas, read_fractions }
 import ./names { Name, read_name }
 import ./notes { Note }
-import ./reference { ForkHertz, Reference, read_hertz }
+import ./reference { ForkHertz, Reference, allowed_hertz, read_hertz }
 import ./sheet_labels as labels
 import ./sheet_line { Line, read_line }
 import ./temperament { Temperament, max_commas }
@@ -101,7 +101,7 @@ fn find_reference(lines: [Line]) -> Reference {
 // As in "440 Hz", whatever follows that.
 fn read_pitch(text: Str) -> ForkHertz {
   (figure, some(_)) = text.cut_text(labels.hertz) else fail bad_sheet("it has no pitch in Hz")
-  read_hertz(figure) else fail bad_sheet("its pitch isn't 100 to 1000 Hz, with up to 3 decimals")
+  read_hertz(figure) else fail bad_sheet("its pitch isn't {allowed_hertz}")
 }
 
 // As in "Leftover -21.51¢ (-11/12 P) goes to G♯–E♭, which is 21.51¢ narrow."
