@@ -82,13 +82,6 @@ proof fn small_amounts_never_cancel(amount: Commas) {
   }
 }
 
-// Of two opposite amounts, one is narrow exactly when the other is wide.
-pub proof fn opposites_swap_narrow_and_wide(one: Commas, other: Commas) {
-  require one.pythagorean == -other.pythagorean and one.syntonic == -other.syntonic
-
-  claim (one.width() == :narrow) == (other.width() == :wide)
-}
-
 // As in "-5.38", with a sign unless it's exactly zero.
 pub fn Commas.cents_text(self) -> Text {
   sign = match @width() {

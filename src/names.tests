@@ -29,12 +29,6 @@ test "the bench's own eight names are refused, in any capitals" {
   expect read_name("{name} 2") is not none
 }
 
-test "a name that differs from the bench's only in spacing or invisible characters is refused" {
-  expect read_name(
-    each("Young  II", "Young\u{a0}II", "Val\u{ad}lotti", "Vallotti \u{200b}")
-  ) fails BadName.reserved
-}
-
 table Blank         | text: Str {
   space             | " "
   no_break_space    | "\u{a0}"
@@ -54,6 +48,11 @@ type Insertions = List<(Blank, u8)> where it.size <= 7
 test "no blanks, wherever they are, disguise one of the bench's names or spoil another" (
   insertions: Insertions,
 ) {
+  // These four are tried whatever is generated.
+  for typed in ["Young  II", "Young\u{a0}II", "Val\u{ad}lotti", "Vallotti \u{200b}"] {
+    expect read_name(typed) fails BadName.reserved
+  }
+
   for name in bench_names {
     var pieces = name.replace(" ", "").char_list().map(char => "{char}")
     for (blank, at) in insertions { pieces.insert(at % (pieces.size + 1), blank.text) }

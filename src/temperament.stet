@@ -79,6 +79,9 @@ pub fn Temperament.from_fifths(
 
 // What a sheet gives of any temperament is never refused, and is enough to bring back all twelve of
 // its own settings, the absorber's too.
+//
+// Nothing calls this: it's here to carry the claim, which README.md relies on. It's a function and
+// not a lemma so that it can claim that `from_fifths` succeeds.
 pub fn Temperament.survives_a_sheet(self) -> Bool {
   claim succeeds and result
 
