@@ -10,8 +10,8 @@ import ./notes { Note }
 // `text` is the line without the tuner's note, and needn't be UTF-8.
 pub data Line { text: List<u8>, row: Row? = none }
 
-// `commas` is none if they aren't an amount that the keys can make.
-pub data Row { root: Note, commas: Commas? }
+// `commas_at` is where in the line's text the commas start.
+pub data Row { root: Note, commas_at: Size }
 
 // A line is a row if it starts with a note, and has the name of that note's fifth.
 pub fn read_line(line: [u8]) -> Line {
@@ -28,8 +28,19 @@ pub fn read_line(line: [u8]) -> Line {
     words.truncate(last + 1)
   }
 
+  // The commas follow the first mention of the fifth, even if that's inside another word.
   text = words.join(" ")
-  Line { text, row: Row { root, commas: commas_after(fifth, text) } }
+  mention_at = text.find_bytes(fifth) else panic("one of the words is the fifth's name")
+  Line { text, row: Row { root, commas_at: mention_at + fifth.size } }
+}
+
+// A row's commas end with the last S or P, or else are a plain 0. It's none if they aren't an
+// amount that the keys can make.
+pub fn Line.commas(self) -> Commas? {
+  row = try @row
+  words = (try @text[row.commas_at..].utf8()).words().list()
+  last = words.find_last_where(word => word == "S" or word == "P") else 0
+  read_fractions(words.first_items(last + 1).join(" "))
 }
 
 fn starts_with_note(line: [u8], note: Note) -> Bool {
@@ -49,13 +60,4 @@ fn thirds_cents_at(words: [[u8]], third: Str) -> Int? {
 
 fn next_figure_at(words: [[u8]], after: Int) -> Int? {
   after + 1 + try words[after + 1..].find_where(word => is_figure(word))
-}
-
-// The commas start at the first mention of the fifth. They end with the last S or P, or else are a
-// plain 0.
-fn commas_after(fifth: Str, row: [u8]) -> Commas? {
-  rest = (try row.utf8()).cut_text(fifth).1 else panic("a row has its fifth's name")
-  words = rest.words().list()
-  last = words.find_last_where(word => word == "S" or word == "P") else 0
-  read_fractions(words.first_items(last + 1).join(" "))
 }

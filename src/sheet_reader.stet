@@ -120,7 +120,7 @@ fn find_leftover(lines: [Line]) -> (Commas, Note) {
 
 fn find_fifth(lines: [Line], root: Note) -> Commas {
   name = root.fifth_name()
-  row = find_line(lines, name, each => each.row?.root == root)?.row
+  line = find_line(lines, name, each => each.row?.root == root)
     else fail bad_sheet("it has no row for {name}")
-  row.commas else fail bad_sheet("its {name} isn't an amount that the keys can make")
+  line.commas() else fail bad_sheet("its {name} isn't an amount that the keys can make")
 }
